@@ -14,12 +14,16 @@ pub type Resolution = unclaimed | retired | gone | live(Id)
 
 type Claimants = one(Id) | several
 
+// Of the UIDs that one identifier claims, the highest, and those that no other identifier claims.
+type Holdings { highest: Uid, uncontested: List<Uid> = [] }
+
 // Both sets only grow. The other fields are indexes of the claims.
 pub type State {
   pub readonly claims: Set<Claim> = Set(),
   pub readonly expunged: Set<Id> = Set(),
   pub readonly highest: UidOrZero = 0,
   claimants: Map<Uid, Claimants> = Map(),
+  holdings: Map<Id, Holdings> = Map(),
 }
   // `highest` is the highest UID that's claimed, or 0 if none is.
   claim every made in @claims { made.uid <= @highest }
@@ -32,6 +36,19 @@ pub type State {
     match found {
       :one(id) => @claims.has(Claim { uid, id })
       :several => is_contested(@claims, uid)
+    }
+  }
+  // So does `holdings`.
+  claim every made in @claims {
+    @holdings.get(made.id) is some(held) and made.uid <= held.highest
+  }
+  claim every id, held in @holdings { @claims.has(Claim { uid: held.highest, id }) }
+  claim every id, held in @holdings {
+    every uid in held.uncontested { @claimants.get(uid) == :one(id) }
+  }
+  claim every uid, found in @claimants {
+    if found is :one(id) {
+      @holdings.get(id) is some(held) and held.uncontested.has(uid)
     }
   }
 
@@ -48,6 +65,20 @@ pub spec fn has_rival(claims: Set<Claim>, uid: Int, id: Id) -> Bool {
 // The identifier claims the UID, and no other does.
 pub spec fn is_sole_claimant(claims: Set<Claim>, uid: Uid, id: Id) -> Bool {
   claims.has(Claim { uid, id }) and not has_rival(claims, uid, id)
+}
+
+pub spec fn knows(state: State, id: Id) -> Bool {
+  any made in state.claims { made.id == id }
+}
+
+// The identifier has a UID to itself.
+pub spec fn has_home(state: State, id: Id) -> Bool {
+  any made in state.claims { made.id == id and not has_rival(state.claims, made.uid, id) }
+}
+
+// Every identifier that's known and isn't expunged has a UID to itself.
+pub spec fn is_settled(state: State) -> Bool {
+  every made in state.claims { state.expunged.has(made.id) or has_home(state, made.id) }
 }
 
 pub fn State.new() -> State {
@@ -73,6 +104,36 @@ pub fn State.resolve(self, uid: Uid) -> Resolution {
   }
 }
 
+// An identifier other than `id` claims the UID.
+pub fn State.is_claimed_by_other(self, uid: Uid, id: Id) -> Bool {
+  claim result == has_rival(@claims, uid, id)
+
+  match @claimants.get(uid) {
+    none => false
+    some(:one(claimant)) => claimant != id
+    some(:several) => true
+  }
+}
+
+// The highest UID that the identifier claims, or 0 if it claims none.
+pub fn State.highest_of(self, id: Id) -> UidOrZero {
+  claim every made in @claims {
+    if made.id == id { made.uid <= result }
+  }
+
+  claim result == 0 or @claims.has(Claim { uid: result, id })
+
+  @holdings.get(id)?.highest else 0
+}
+
+// The UIDs that this identifier claims and no other does.
+pub fn State.uncontested_uids(self, id: Id) -> [Uid] {
+  claim every uid: Uid { result.has(uid) == is_sole_claimant(@claims, uid, id) }
+
+  held = @holdings.get(id) else return []
+  held.uncontested
+}
+
 pub fn State.add_claim(edit self, made: Claim) {
   claim every other: Claim {
     @claims.has(other) == ((old @claims).has(other) or other == made)
@@ -83,7 +144,21 @@ pub fn State.add_claim(edit self, made: Claim) {
 
   if not @claims.add(made) { return }
   @highest = max(@highest, made.uid)
-  @claimants[made.uid] = if @claimants.has(made.uid) { :several } else { :one(made.id) }
+
+  edit held = @holdings.get_or_insert(made.id, Holdings { highest: made.uid })
+  held.highest = max(held.highest, made.uid)
+
+  match @claimants.get(made.uid) {
+    none => {
+      held.uncontested.push(made.uid)
+      @claimants[made.uid] = :one(made.id)
+    }
+    some(:one(rival)) => {
+      @holdings[rival].uncontested.retain(uid => uid != made.uid)
+      @claimants[made.uid] = :several
+    }
+    some(:several) => {}
+  }
 }
 
 pub fn State.add_expunged(edit self, id: Id) {

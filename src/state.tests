@@ -1,9 +1,4 @@
-fn state_of(claims: [(Uid, Str)], expunged: [Str] = []) -> State {
-  var state = State.new()
-  for (uid, id) in claims { state.add_claim(Claim { uid, id }) }
-  for id in expunged { state.add_expunged(id) }
-  state
-}
+import ./helpers { state_of }
 
 test "a UID resolves by the first condition that fits" {
   state = state_of([(1, "a"), (2, "b"), (3, "c"), (3, "d")], expunged: ["b", "c"])
@@ -17,4 +12,11 @@ test "a UID resolves by the first condition that fits" {
 test "a repeated claim is no collision, but one that differs in case is" {
   expect state_of([(1, "a"), (1, "a")]).resolve(1) == :live("a")
   expect state_of([(1, "a"), (1, "A")]).resolve(1) == :retired
+}
+
+test "an identifier's UIDs are found whatever order its claims came in" {
+  state = state_of([(3, "a"), (1, "a"), (3, "b"), (2, "b"), (3, "c")])
+  expect state.highest_of("a") == 3 and state.uncontested_uids("a") == [1]
+  expect state.highest_of("c") == 3 and state.uncontested_uids("c").is_empty()
+  expect state.highest_of("d") == 0 and state.uncontested_uids("d").is_empty()
 }

@@ -1,0 +1,62 @@
+// One node's mailbox, and the changes that the rules allow to it.
+import ./state { Claim, Id, Resolution, State, Uid, has_home, has_rival, is_settled, knows }
+
+pub type Mailbox { pub readonly state: State, pub readonly max_uid: Uid }
+  claim @state.highest <= @max_uid
+  // No message is lost: every identifier that's known and isn't expunged has a live UID.
+  claim is_settled(@state)
+
+pub type Delivery = accepted(Uid) | already_live(Uid) | deleted | full
+
+pub fn Mailbox.new(max_uid: Uid) -> Mailbox { Mailbox { state: State.new(), max_uid } }
+
+// R4
+pub fn Mailbox.deliver(edit self, id: Id) -> Delivery {
+  claim match result {
+    :accepted(uid) => not knows(old @state, id) and uid == old @state.highest + 1
+    :already_live(uid) => @state.resolve(uid) == :live(id)
+    :deleted => knows(@state, id) and @state.expunged.has(id)
+    :full => not knows(@state, id) and @state.highest == @max_uid
+  }
+
+  // Accepting a message adds its claim, and nothing else changes the mailbox.
+  claim if result is :accepted(uid) {
+    every made: Claim {
+      @state.claims.has(made) == ((old @state.claims).has(made) or made == Claim { uid, id })
+    }
+  } else {
+    identical(self, old self)
+  }
+
+  claim identical(@state.expunged, old @state.expunged)
+
+  if @state.highest_of(id) > 0 {
+    if @state.expunged.has(id) { return :deleted }
+    return :already_live(@state.uncontested_uids(id)[0])
+  }
+
+  if @state.highest == @max_uid { return :full }
+  uid = @state.highest + 1
+  @state.add_claim(Claim { uid, id })
+  prove not has_rival(@state.claims, uid, id) and has_home(@state, id)
+  prove every made in old @state.claims {
+    if not has_rival(old @state.claims, made.uid, made.id) {
+      not has_rival(@state.claims, made.uid, made.id) and has_home(@state, made.id)
+    }
+  }
+
+  :accepted(uid)
+}
+
+// R5. Returns what the UID resolved to beforehand.
+pub fn Mailbox.expunge(edit self, uid: Uid) -> Resolution {
+  claim result == (old @state).resolve(uid)
+  claim identical(@state.claims, old @state.claims)
+  claim every id: Id {
+    @state.expunged.has(id) == ((old @state.expunged).has(id) or result == :live(id))
+  }
+
+  found = @state.resolve(uid)
+  if found is :live(id) { @state.add_expunged(id) }
+  found
+}
