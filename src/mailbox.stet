@@ -1,5 +1,11 @@
 // One node's mailbox, and the changes that the rules allow to it.
-import ./state { Claim, Id, Resolution, State, Uid, has_home, has_rival, is_settled, knows }
+import ./homeless { has_rival_in_either, homeless_in_order, is_homeless }
+import ./state {
+  Claim, Id, Resolution, State, Uid, has_home, has_rival, highest_possible_uid, is_numbered,
+  is_settled, knows,
+}
+
+part proofs/mailbox
 
 pub type Mailbox { pub readonly state: State, pub readonly max_uid: Uid }
   claim @state.highest <= @max_uid
@@ -7,6 +13,7 @@ pub type Mailbox { pub readonly state: State, pub readonly max_uid: Uid }
   claim is_settled(@state)
 
 pub type Delivery = accepted(Uid) | already_live(Uid) | deleted | full
+pub data Overflow {}
 
 pub fn Mailbox.new(max_uid: Uid) -> Mailbox { Mailbox { state: State.new(), max_uid } }
 
@@ -59,4 +66,62 @@ pub fn Mailbox.expunge(edit self, uid: Uid) -> Resolution {
   found = @state.resolve(uid)
   if found is :live(id) { @state.add_expunged(id) }
   found
+}
+
+// R6 and R7
+pub fn Mailbox.merge(edit self, theirs: State) {
+  spec ours = old @state
+  spec union_highest = max(ours.highest, theirs.highest)
+  spec movers = homeless_in_order(ours, theirs)
+
+  // P2: a merge is refused exactly when it needs a UID above the maximum. It then changes nothing.
+  claim succeeds == (union_highest + movers.size <= old @max_uid)
+  claim if fails { identical(self, old self) }
+
+  // P3: the expunged are exactly the union's. So are the claims, with one more for each of the
+  // homeless, in order, on the UIDs just above the union's highest.
+  claim if succeeds {
+    every id: Id {
+      @state.expunged.has(id) == (ours.expunged.has(id) or theirs.expunged.has(id))
+    }
+  }
+
+  claim if succeeds {
+    every made: Claim {
+      @state.claims.has(made)
+        == (ours.claims.has(made)
+          or theirs.claims.has(made)
+          or is_numbered(made, movers, after: union_highest))
+    }
+  }
+
+  // P4: an identifier that's claimed in either state and expunged in neither has a live UID.
+  claim if succeeds {
+    every id: Id {
+      if (knows(ours, id) or knows(theirs, id))
+          and not ours.expunged.has(id)
+          and not theirs.expunged.has(id) {
+        any uid: Uid { @state.resolve(uid) == :live(id) }
+      }
+    }
+  }
+
+  homeless = homeless_in_order(@state, theirs)
+  if max(@state.highest, theirs.highest) + homeless.size > @max_uid { fail Overflow {} }
+  @state.add_all(theirs)
+  @state.add_on_next_uids(homeless)
+
+  prove every id: Id {
+    if knows(@state, id) and not @state.expunged.has(id) { has_home(@state, id) }
+  } by {
+    has_home_after_merge(ours, theirs, homeless, @state, id)
+  }
+
+  prove every id: Id {
+    if knows(@state, id) and not @state.expunged.has(id) {
+      any uid: Uid { @state.resolve(uid) == :live(id) }
+    }
+  } by {
+    home_is_live(@state, id)
+  }
 }

@@ -81,6 +81,11 @@ pub spec fn is_settled(state: State) -> Bool {
   every made in state.claims { state.expunged.has(made.id) or has_home(state, made.id) }
 }
 
+// The claim is one of those that put `ids` on consecutive UIDs, beginning one above `after`.
+pub spec fn is_numbered(made: Claim, ids: [Id], after: Int) -> Bool {
+  after < made.uid <= after + ids.size and made.id == ids[made.uid - after - 1]
+}
+
 pub fn State.new() -> State {
   claim result.claims.is_empty() and result.expunged.is_empty()
 
@@ -169,4 +174,41 @@ pub fn State.add_expunged(edit self, id: Id) {
   claim identical(self, State { ..old self, expunged: @expunged })
 
   @expunged.add(id)
+}
+
+// Makes this the union of both states.
+pub fn State.add_all(edit self, other: State) {
+  claim every made: Claim {
+    @claims.has(made) == ((old @claims).has(made) or other.claims.has(made))
+  }
+
+  claim every id: Id {
+    @expunged.has(id) == ((old @expunged).has(id) or other.expunged.has(id))
+  }
+
+  claim @highest == max(old @highest, other.highest)
+
+  for made in other.claims { @add_claim(made) }
+  for id in other.expunged { @add_expunged(id) }
+}
+
+// Gives each identifier in turn a claim on the next UID.
+pub fn State.add_on_next_uids(edit self, ids: [Id]) {
+  require @highest + ids.size <= highest_possible_uid
+  claim every made: Claim {
+    @claims.has(made) == ((old @claims).has(made) or is_numbered(made, ids, after: old @highest))
+  }
+
+  claim @highest == old @highest + ids.size
+  claim identical(@expunged, old @expunged)
+
+  for at, id in ids {
+    invariant @highest == old @highest + at
+    invariant every made: Claim {
+      @claims.has(made)
+        == ((old @claims).has(made) or is_numbered(made, ids[..at], after: old @highest))
+    }
+
+    @add_claim(Claim { uid: @highest + 1, id })
+  }
 }
