@@ -109,6 +109,28 @@ pub fn State.resolve(self, uid: Uid) -> Resolution {
   }
 }
 
+// The live UIDs above `floor`, ascending, each with the identifier that it names.
+pub fn State.live_above(self, floor: UidOrZero) -> List<Claim> {
+  claim every made: Claim {
+    result.has(made) == (made.uid > floor and @resolve(made.uid) == :live(made.id))
+  }
+
+  claim every i in 1..result.size { result[i - 1].uid < result[i].uid }
+
+  var live = List<Claim>()
+  for uid in floor + 1..@highest + 1 {
+    invariant every made: Claim {
+      live.has(made) == (floor < made.uid < uid and @resolve(made.uid) == :live(made.id))
+    }
+
+    invariant every i in 1..live.size { live[i - 1].uid < live[i].uid }
+
+    if @resolve(uid) is :live(id) { live.push(Claim { uid, id }) }
+  }
+
+  live
+}
+
 // An identifier other than `id` claims the UID.
 pub fn State.is_claimed_by_other(self, uid: Uid, id: Id) -> Bool {
   claim result == has_rival(@claims, uid, id)
