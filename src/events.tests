@@ -1,0 +1,49 @@
+test "each event is read" {
+  expect parse_line("deliver A aZ09-._") == :deliver(:a, "aZ09-._")
+  expect parse_line("expunge B 1") == :expunge(:b, 1)
+  expect parse_line("fetch A 4294967295") == :fetch(:a, 4_294_967_295)
+  expect parse_line("show B") == :show(:b)
+  expect parse_line("sync A") == :sync(:a)
+  expect parse_line("recv 10") == :recv(10)
+  expect parse_line("drop 4294967295") == :drop(4_294_967_295)
+  expect parse_line("split") == :split
+  expect parse_line("heal") == :heal
+  expect parse_line("crash A") == :crash(:a)
+  expect parse_line("restart B") == :restart(:b)
+}
+
+test "extra spaces are ignored" { expect parse_line("  deliver   A  m  ") == :deliver(:a, "m") }
+
+test "blank lines and comments are skipped, whatever bytes they hold" {
+  expect parse_line(each("", "   ", "#", "  #show A", "# a b c d e")) is none
+  expect parse_line(['#', 0xff, 0, '\r']) is none
+}
+
+test "only a space is blank, and a comment has to start its line" {
+  line = each("\t", "\r", "\t# note", "show\tA", "show A\r", "show A # note", "heal #")
+  expect parse_line(line) fails :malformed
+}
+
+test "the name is checked first, then the number of words, then their form" {
+  expect parse_line(each("frob", "Deliver", "SPLIT", "shows")) fails :malformed
+  expect parse_line(each("deliver", "deliver C", "fetch 0", "show  ", "recv")) fails :missing_word
+  expect parse_line(each("deliver A m n", "split A", "show C", "show a")) fails :malformed
+}
+
+test "a number is from 1 to 4294967295, with no sign or leading zero" {
+  number =
+    each("0", "01", "+1", "-1", "1.0", "1_0", "1e3", "x", "4294967296", "18446744073709551617")
+  expect parse_line("{each("fetch A", "expunge A", "recv", "drop")} {number}") fails :malformed
+}
+
+test "an identifier has up to 64 ASCII letters, digits and marks" {
+  longest = "x".repeat(64)
+  expect parse_line("deliver A {longest}") == :deliver(:a, longest)
+  expect parse_line("deliver A {longest}x") fails :malformed
+  expect parse_line("deliver A {each("a@b", "é", "#a", "a/b", "a:")}") fails :malformed
+  expect parse_line(concat(["deliver A a", [0xff]])) fails :malformed
+}
+
+test "any bytes are an event, a skipped line or a problem" (line: List<u8>) {
+  _ = parse_line(line) catch _ {}
+}
