@@ -1,0 +1,78 @@
+import ./events { parse_line }
+
+// Runs the events in turn on a new cluster, and expects each to get the answer beside it.
+fn expect_answers(steps: [(Str, Str)], max_uid: Uid = 99) {
+  var cluster = Cluster.new(max_uid)
+  for (line, answer) in steps {
+    event = parse_line(line) else panic("a step is an event")
+    expect cluster.handle(event).join("; ") == answer
+  }
+}
+
+test "a message holds the state at its sending, even once its sender is down" {
+  expect_answers([
+    ("deliver A m", "A uid 1 m"),
+    ("sync A", "A sent 1"),
+    ("expunge A 1", "A expunged 1 m"),
+    ("deliver A n", "A uid 2 n"),
+    ("sync A", "A sent 2"),
+    ("crash A", "A crashed"),
+    ("recv 1", "B merged 1; B uid 1 m"),
+    ("recv 2", "B merged 2; B vanish 1 m; B uid 2 n"),
+    ("recv 1", "B merged 1"),
+    ("show B", "B next 3 live 1 retired 0 gone 1; B live 2 n"),
+  ])
+}
+
+test "recv checks the message, then the network, then the receiver" {
+  expect_answers([
+    ("split", "net split"),
+    ("split", "net split"),
+    ("sync B", "B sent 1"),
+    ("crash A", "A crashed"),
+    ("recv 2", "net none 2"),
+    ("recv 1", "net cut 1"),
+    ("heal", "net heal"),
+    ("heal", "net heal"),
+    ("recv 1", "A down"),
+    ("restart A", "A restarted"),
+    ("recv 1", "A merged 1"),
+  ])
+}
+
+test "a message can be dropped during a split, and its number isn't reused" {
+  expect_answers([
+    ("sync A", "A sent 1"),
+    ("split", "net split"),
+    ("drop 1", "net dropped 1"),
+    ("drop 1", "net none 1"),
+    ("drop 2", "net none 2"),
+    ("sync B", "B sent 2"),
+  ])
+}
+
+test "a node that's down does nothing, and restarts with all that it had" {
+  expect_answers([
+    ("deliver A m", "A uid 1 m"),
+    ("restart A", "A up"),
+    ("crash A", "A crashed"),
+    (each("deliver A n", "expunge A 1", "fetch A 1", "show A", "sync A", "crash A"), "A down"),
+    ("sync B", "B sent 1"),
+    ("restart A", "A restarted"),
+    ("show A", "A next 2 live 1 retired 0 gone 0; A live 1 m"),
+  ])
+}
+
+test "a refused message stays in flight, and merges once an expunge leaves room" {
+  expect_answers(
+    steps: [
+      ("deliver A m", "A uid 1 m"),
+      ("deliver B n", "B uid 1 n"),
+      ("sync A", "A sent 1"),
+      ("recv 1", "B overflow 1"),
+      ("expunge B 1", "B expunged 1 n"),
+      ("recv 1", "B merged 1; B uid 2 m"),
+    ],
+    max_uid: 2,
+  )
+}
