@@ -1,0 +1,184 @@
+// A slow model, written from the words of the spec, which calls nothing of the program's. It has no
+// indexes, and each message is a whole copy.
+import ./cluster { Cluster }
+import ./events { Event, Node }
+import ./runs { random_run }
+
+type Sets { claims: Set<(Int, Text)> = Set(), expunged: Set<Text> = Set() }
+
+fn Sets.highest(self) -> Int { @claims.map(((uid, _)) => uid).max() else 0 }
+
+fn Sets.claimants(self, uid: Int) -> List<Text> {
+  @claims.keys().filter(pair => pair.0 == uid).map(pair => copy pair.1)
+}
+
+fn Sets.uids(self, id: Str) -> List<Int> {
+  @claims.keys().filter(pair => pair.1 == id).map(pair => pair.0)
+}
+
+// R3
+fn Sets.condition(self, uid: Int) -> Text {
+  match @claimants(uid) {
+    [] => "none"
+    [id] => if @expunged.has(id) { "gone" } else { "live" }
+    else => "retired"
+  }
+}
+
+fn Sets.count(self, condition: Str) -> Int {
+  List.filled_by(@highest(), at => @condition(at + 1)).count(found => found == condition)
+}
+
+fn Sets.live(self) -> List<(Int, Text)> {
+  @claims.keys().filter(pair => @condition(pair.0) == "live").sorted()
+}
+
+// R6 and R7
+fn merged(ours: Sets, theirs: Sets, max_uid: Int) -> Sets? {
+  var union = Sets {
+    claims: ours.claims.union(theirs.claims),
+    expunged: ours.expunged.union(theirs.expunged),
+  }
+
+  var homeless = List<(Int, Text)>()
+  for (_, id) in union.claims {
+    uids = union.uids(id)
+    if not union.expunged.has(id) and uids.all(uid => union.claimants(uid).size > 1) {
+      homeless.push_unique((uids.max() else panic("it has a claim"), id))
+    }
+  }
+
+  for (_, id) in homeless.sorted() {
+    uid = union.highest() + 1
+    if uid > max_uid { return none }
+    union.claims.add((uid, id))
+  }
+
+  union
+}
+
+type Model {
+  max_uid: Int,
+  sets: Map<Text, Sets> = Map.of_pairs([("A", Sets {}), ("B", Sets {})]),
+  down: Set<Text> = Set(),
+  messages: List<(Text, Sets)?> = [],
+  is_split: Bool = false,
+}
+
+fn name_of(node: Node) -> Text {
+  if node == :a { "A" } else { "B" }
+}
+
+fn Model.answer(edit self, event: Event) -> List<Text> {
+  match event {
+    :split | :heal => {
+      @is_split = event is :split
+      [if @is_split { "net split" } else { "net heal" }]
+    }
+    :drop(k) => {
+      if k > @messages.size or @messages[k - 1] is none { return ["net none {k}"] }
+      @messages[k - 1] = none
+      ["net dropped {k}"]
+    }
+    :recv(k) => @receive(k)
+    :restart(node) => {
+      n = name_of(node)
+      [if @down.swap_remove(n) { "{n} restarted" } else { "{n} up" }]
+    }
+    :deliver(node, _)
+        | :expunge(node, _)
+        | :fetch(node, _)
+        | :show(node)
+        | :sync(node)
+        | :crash(node) => {
+      n = name_of(node)
+      if @down.has(n) { ["{n} down"] } else { @answer_at(n, event) }
+    }
+  }
+}
+
+fn Model.answer_at(edit self, n: Str, event: Event) -> List<Text> {
+  sets = copy @sets[n]
+  match event {
+    :deliver(_, id) => {
+      if sets.expunged.has(id) { return ["{n} deleted {id}"] }
+      for (uid, named) in sets.live() {
+        if named == id { return ["{n} has {uid} {id}"] }
+      }
+
+      next = sets.highest() + 1
+      if next > @max_uid { return ["{n} full {id}"] }
+      @sets[n].claims.add((next, id))
+      ["{n} uid {next} {id}"]
+    }
+    :expunge(_, uid) | :fetch(_, uid) => {
+      if sets.condition(uid) != "live" { return ["{n} {sets.condition(uid)} {uid}"] }
+      id = copy sets.claimants(uid)[0]
+      if event is :fetch(_, _) { return ["{n} uid {uid} {id}"] }
+      @sets[n].expunged.add(id)
+      ["{n} expunged {uid} {id}"]
+    }
+    :show(_) => {
+      counts = ["live", "retired", "gone"].map(word => "{word} {sets.count(word)}").join(" ")
+      var lines: List<Text> = ["{n} next {sets.highest() + 1} {counts}"]
+      for (uid, id) in sets.live() { lines.push("{n} live {uid} {id}") }
+      lines
+    }
+    :sync(_) => {
+      @messages.push((if n == "A" { "B" } else { "A" }, sets))
+      ["{n} sent {@messages.size}"]
+    }
+    :crash(_) => {
+      @down.add(n)
+      ["{n} crashed"]
+    }
+    else => panic("this event doesn't need a node that's up")
+  }
+}
+
+// R8 and R10
+fn Model.receive(edit self, k: Int) -> List<Text> {
+  if k > @messages.size { return ["net none {k}"] }
+  (n, theirs) = copy @messages[k - 1] else return ["net none {k}"]
+  if @is_split { return ["net cut {k}"] }
+  if @down.has(n) { return ["{n} down"] }
+
+  before = @sets[n].live()
+  @sets[n] = merged(@sets[n], theirs, @max_uid) else return ["{n} overflow {k}"]
+  after = @sets[n].live()
+
+  var lines: List<Text> = ["{n} merged {k}"]
+  for (uid, id) in before {
+    if not after.any(pair => pair.0 == uid) { lines.push("{n} vanish {uid} {id}") }
+  }
+
+  for (uid, id) in after {
+    if not before.any(pair => pair.0 == uid) { lines.push("{n} uid {uid} {id}") }
+  }
+
+  lines
+}
+
+// Returns the second word of each answer, which says what kind it is.
+fn expect_same_answers(seed: u64) -> List<Text> {
+  run = random_run(seed)
+  var cluster = Cluster.new(run.max_uid), model = Model { max_uid: run.max_uid }
+  var kinds = List<Text>()
+  for event in run.events + [:restart(:a), :restart(:b), :show(:a), :show(:b)] {
+    lines = cluster.handle(event)
+    expect lines == model.answer(event)
+    for line in lines { kinds.push(line.words().list()[1]) }
+  }
+
+  kinds
+}
+
+test "every answer is the model's" (seed: u64) { _ = expect_same_answers(seed) }
+
+test "the random runs reach every kind of answer" {
+  var kinds = Set<Text>()
+  for seed in 0..100 { kinds.extend(expect_same_answers(u64(seed))) }
+  expect kinds.keys().sorted().join(" ")
+    == "crashed cut deleted down dropped expunged full gone has heal live merged next none "
+      + "overflow restarted retired sent split uid up vanish"
+}
