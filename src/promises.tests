@@ -1,0 +1,94 @@
+// P5, P6 and P7, judged from the answers alone, as a client would see them.
+import ./cluster { Cluster }
+import ./events { Node }
+import ./runs { random_run }
+
+// What `show` would answer now, after a restart if the node is down, without the node's name.
+fn shown(cluster: Cluster, node: Node) -> List<Text> {
+  var probe = copy cluster
+  _ = probe.handle(:restart(node))
+  probe.handle(:show(node)).map(line => copy line[2..])
+}
+
+fn number_in(line: Str, word_index: Int) -> Int {
+  line.words().list()[word_index].to_int() else panic("that word is a number")
+}
+
+fn next_uid(cluster: Cluster, node: Node) -> Int { number_in(shown(cluster, node)[0], 1) }
+
+test "P5: a UID never names two messages, and new ones are above all that were seen" (seed: u64) {
+  run = random_run(seed)
+  var cluster = Cluster.new(run.max_uid), named = Map<(Text, Text), Text>()
+  for event in run.events {
+    before = copy cluster
+    for line in cluster.handle(event) {
+      [label, "uid" | "has" | "live" | "expunged" | "vanish", uid, id] =
+        line.words().list() else continue
+      expect named.get_or_insert((label, uid), id) == id
+      if line.starts_with("{label} uid") and event is not :fetch(_, _) {
+        expect number_in(line, 2) >= next_uid(before, if label == "A" { :a } else { :b })
+      }
+    }
+  }
+}
+
+// The mail that a node has accepted or merged, and the expunges that it has done or merged.
+type Heard { accepted: Set<Text> = Set(), expunged: Set<Text> = Set() }
+
+test "P6: mail is live exactly once until it's expunged, and never after" (seed: u64) {
+  run = random_run(seed)
+  var cluster = Cluster.new(run.max_uid), sent = List<Heard>()
+  var heard = Map<Text, Heard>.of_pairs([("A", Heard {}), ("B", Heard {})])
+  for event in run.events {
+    answer = cluster.handle(event)[0]
+    match answer.words().list() {
+      [label, "uid", _, id] if event is :deliver(_, _) => _ = heard[label].accepted.add(id)
+      [label, "expunged", _, id] => _ = heard[label].expunged.add(id)
+      [label, "sent", _] => sent.push(heard[label])
+      [label, "merged", _] => {
+        message = sent[number_in(answer, 2) - 1]
+        heard[label].accepted.add_all(message.accepted)
+        heard[label].expunged.add_all(message.expunged)
+      }
+      else => {}
+    }
+
+    for node in Node.all {
+      live: List<Text> = shown(cluster, node)[1..].map(line => copy line.words().list()[2])
+      Heard { accepted, expunged } = heard[node.label]
+      expect live.sorted() == accepted.difference(expunged).keys().sorted()
+    }
+  }
+}
+
+// Sends the node's state, and returns the message's number if the other node merges it.
+fn sync_across(edit cluster: Cluster, sender: Node) -> Int? {
+  number = number_in(cluster.handle(:sync(sender))[0], 2)
+  if cluster.handle(:recv(number))[0].contains("merged") { number } else { none }
+}
+
+test "P7: after a round trip both nodes agree, and older messages change nothing" (
+  seed: u64,
+  starts_at_a: Bool,
+) {
+  run = random_run(seed)
+  var cluster = Cluster.new(run.max_uid)
+  for event in run.events + [:heal, :restart(:a), :restart(:b)] { _ = cluster.handle(event) }
+
+  if sync_across(edit cluster, if starts_at_a { :a } else { :b }) is none {
+    expect run.max_uid < 1000
+    return
+  }
+
+  last = sync_across(edit cluster, if starts_at_a { :b } else { :a })
+    else panic("the reply needs no new UID")
+  agreed = shown(cluster, :a)
+  expect shown(cluster, :b) == agreed
+
+  for number in 1..=last {
+    expect ["A merged {number}", "B merged {number}", "net none {number}"].has(
+      cluster.handle(:recv(number)).join("\n")
+    )
+    expect shown(cluster, :a) == agreed and shown(cluster, :b) == agreed
+  }
+}
