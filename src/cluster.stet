@@ -2,13 +2,18 @@
 import ./changes { merge_and_report }
 import ./events { Event, Node }
 import ./mailbox { Mailbox, Overflow }
-import ./state { Id, Resolution, State, Uid }
+import ./state { Id, Resolution, State, Uid, Version }
 
-// The mailbox is the node's durable record. Each change is made to it whole, before the answer, and
-// the node keeps nothing else that a crash could lose (R11).
-type Host { mailbox: Mailbox, is_up: Bool = true }
+// The mailbox and `merged` are the node's durable record. Each change is made to them whole, before
+// the answer, and the node keeps nothing else that a crash could lose (R11).
+type Host {
+  mailbox: Mailbox,
+  merged: Version = Version {},  // the latest of the other node's versions that it has merged
+  is_up: Bool = true,
+}
 
-type Message { receiver: Node, state: State }
+// The version stands for a copy of the sender's whole state at the sending (R9), and takes no room.
+type Message { sender: Node, version: Version }
 
 pub type Cluster {
   a: Host,
@@ -84,20 +89,26 @@ fn Cluster.expunge(edit self, node: Node, uid: Uid) -> Text {
 
 fn Cluster.sync(edit self, node: Node) -> Text {
   @sent_count += 1
-  @in_flight[@sent_count] = Message { receiver: peer_of(node), state: @host(node).mailbox.state }
+  @in_flight[@sent_count] = Message { sender: node, version: @host(node).mailbox.state.version() }
   "{node.label} sent {@sent_count}"
 }
 
 fn Cluster.receive(edit self, number: Int) -> List<Text> {
   message = @in_flight.get(number) else return ["net none {number}"]
   if @is_split { return ["net cut {number}"] }
-  label = message.receiver.label
-  edit receiver = if message.receiver == :a { @a } else { @b }
-  if not receiver.is_up { return ["{label} down"] }
+  node = peer_of(message.sender)
+  label = node.label
+  if not @host(node).is_up { return ["{label} down"] }
 
-  changes = merge_and_report(edit receiver.mailbox, message.state) catch Overflow {} {
+  // Leaving out what the receiver merged earlier doesn't change the union, so a merge takes time
+  // only for what's new.
+  news = @host(message.sender).mailbox.state.added_between(@host(node).merged, message.version)
+  edit receiver = @host(node)
+  changes = merge_and_report(edit receiver.mailbox, news) catch Overflow {} {
     return ["{label} overflow {number}"]
   }
+
+  receiver.merged = receiver.merged.later_of(message.version)
 
   var lines: List<Text> = ["{label} merged {number}"]
   for made in changes.vanished { lines.push("{label} vanish {made.uid} {made.id}") }

@@ -12,6 +12,10 @@ pub data Claim { uid: Uid, id: Id }
 
 pub type Resolution = unclaimed | retired | gone | live(Id)
 
+// A moment in one state's life, as the sizes that its sets had. They only grow, and keep their
+// items in the order of adding, so the state at that moment can always be read back.
+pub data Version { claim_count: Size = 0, expunged_count: Size = 0 }
+
 type Claimants = one(Id) | several
 
 // Of the UIDs that one identifier claims, the highest, and those that no other identifier claims.
@@ -84,6 +88,13 @@ pub spec fn is_settled(state: State) -> Bool {
 // The claim is one of those that put `ids` on consecutive UIDs, beginning one above `after`.
 pub spec fn is_numbered(made: Claim, ids: [Id], after: Int) -> Bool {
   after < made.uid <= after + ids.size and made.id == ids[made.uid - after - 1]
+}
+
+pub fn Version.later_of(self, other: Version) -> Version {
+  Version {
+    claim_count: max(@claim_count, other.claim_count),
+    expunged_count: max(@expunged_count, other.expunged_count),
+  }
 }
 
 pub fn State.new() -> State {
@@ -159,6 +170,20 @@ pub fn State.uncontested_uids(self, id: Id) -> [Uid] {
 
   held = @holdings.get(id) else return []
   held.uncontested
+}
+
+pub fn State.version(self) -> Version {
+  Version { claim_count: @claims.size, expunged_count: @expunged.size }
+}
+
+// What this state had at `until`, and didn't have at `since`.
+pub fn State.added_between(self, since: Version, until: Version) -> State {
+  require until.claim_count <= @claims.size, until.expunged_count <= @expunged.size
+
+  var added = State.new()
+  for at in since.claim_count..until.claim_count { added.add_claim(@claims.key_at(at)) }
+  for at in since.expunged_count..until.expunged_count { added.add_expunged(@expunged.key_at(at)) }
+  added
 }
 
 pub fn State.add_claim(edit self, made: Claim) {

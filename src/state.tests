@@ -20,3 +20,15 @@ test "an identifier's UIDs are found whatever order its claims came in" {
   expect state.highest_of("c") == 3 and state.uncontested_uids("c").is_empty()
   expect state.highest_of("d") == 0 and state.uncontested_uids("d").is_empty()
 }
+
+test "an earlier version can be read back, in whole or in part" {
+  var state = state_of([(1, "a")])
+  first = state.version()
+  state.add_all(state_of([(1, "a"), (2, "b")], expunged: ["a"]))
+  second = state.version()
+  state.add_all(state_of([(1, "c")], expunged: ["b"]))
+
+  expect state.added_between(Version {}, first) == state_of([(1, "a")])
+  expect state.added_between(first, second) == state_of([(2, "b")], expunged: ["a"])
+  expect state.added_between(second, first) == State.new()
+}

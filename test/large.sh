@@ -1,0 +1,36 @@
+#!/bin/sh
+# Runs large inputs through the built program, $PROGRAM. It runs in an empty folder.
+set -eu
+
+# Every message stays in flight. If each held a copy, these rounds would need terabytes.
+awk 'BEGIN {
+  for (i = 1; i <= 100000; i++)
+    print "deliver A m" i "\nsync A\nrecv " 2 * i - 1 "\nsync B\nrecv " 2 * i
+  print "recv 1\nfetch B 100000"
+}' > in
+"$PROGRAM" < in > out
+tail -n 2 out > last
+printf 'B merged 1\nB uid 100000 m100000\n' | diff - last
+
+# A long split, in which every UID collides. The merge needs exactly the maximum.
+awk 'BEGIN {
+  for (i = 1; i <= 100000; i++) print "deliver A a" i "\ndeliver B b" i
+  print "sync A\nrecv 1\nsync B\nrecv 2\nshow A\nshow B"
+}' > in
+"$PROGRAM" --max-uid 300000 < in > out
+awk 'BEGIN {
+  print "next 300001 live 200000 retired 100000 gone 0"
+  for (i = 1; i <= 100000; i++)
+    print "live " 99999 + 2 * i " a" i "\nlive " 100000 + 2 * i " b" i
+}' > expected
+for node in A B; do
+  grep -E "^$node (next|live) " out | cut -c 3- | cmp - expected
+done
+
+"$PROGRAM" --max-uid 299999 < in > out
+grep -qx 'B overflow 1' out
+
+# A line may be any length.
+{ printf 'show'; head -c 20000000 /dev/zero | tr '\0' ' '; printf 'A'; } > in
+"$PROGRAM" < in > out
+echo 'A next 1 live 0 retired 0 gone 0' | diff - out
