@@ -1,6 +1,6 @@
 // What a merge changes for a node's clients (R8).
 import ./mailbox { Mailbox }
-import ./state { Claim, State }
+import ./state { Claim, State, has_rival }
 
 // Both lists are in ascending order of UID.
 pub data Changes { vanished: List<Claim>, appeared: List<Claim> }
@@ -15,26 +15,83 @@ pub fn merge_and_report(edit mailbox: Mailbox, theirs: State) -> Changes {
     }
   }
 
+  // Exactly the UIDs that stop being live are reported, with the identifiers that they named.
+  claim if succeeds {
+    every made: Claim {
+      result.vanished.has(made)
+        == (ours.resolve(made.uid) == :live(made.id)
+          and mailbox.state.resolve(made.uid) is not :live(_))
+    }
+  }
+
   highest_before = mailbox.state.highest
   vanished = ended_by(mailbox.state, theirs)
   mailbox.merge(theirs)
+  prove every kept in ours.claims { mailbox.state.claims.has(kept) }
+  prove every kept in theirs.claims { mailbox.state.claims.has(kept) }
+  prove every found in mailbox.state.claims {
+    found.uid > ours.highest or ours.claims.has(found) or theirs.claims.has(found)
+  }
+
+  prove every made in ours.claims {
+    has_rival(mailbox.state.claims, made.uid, made.id)
+      == (has_rival(ours.claims, made.uid, made.id) or has_rival(theirs.claims, made.uid, made.id))
+  }
+
+  prove every made: Claim {
+    if ours.resolve(made.uid) == :live(made.id) and not is_ended(ours, theirs, made) {
+      mailbox.state.resolve(made.uid) == :live(made.id)
+    }
+  }
 
   // Every UID up to the highest was claimed already (R12), so none of those can have become live.
   Changes { vanished, appeared: mailbox.state.live_above(highest_before) }
 }
 
-// Our live claims whose UID they contest, or whose identifier they've expunged.
+// The claim is live in ours, and they contest its UID or have expunged its identifier.
+spec fn is_ended(ours: State, theirs: State, made: Claim) -> Bool {
+  ours.resolve(made.uid) == :live(made.id)
+    and (has_rival(theirs.claims, made.uid, made.id) or theirs.expunged.has(made.id))
+}
+
 fn ended_by(ours: State, theirs: State) -> List<Claim> {
+  claim every made: Claim { result.has(made) == is_ended(ours, theirs, made) }
+  claim every i in 1..result.size { result[i - 1].uid < result[i].uid }
+
   var ended = Set<Claim>()
   for made in theirs.claims {
+    invariant every found in ended { is_ended(ours, theirs, found) }
+    invariant every done in theirs.claims {
+      if not _rest.has(done) and ours.resolve(done.uid) is :live(id) and id != done.id {
+        ended.has(Claim { uid: done.uid, id })
+      }
+    }
+
     if ours.resolve(made.uid) is :live(id) and id != made.id {
       ended.add(Claim { uid: made.uid, id })
     }
   }
 
   for id in theirs.expunged {
+    invariant every found in ended { is_ended(ours, theirs, found) }
+    invariant every made: Claim {
+      if ours.resolve(made.uid) == :live(made.id)
+          and (has_rival(theirs.claims, made.uid, made.id)
+            or (theirs.expunged.has(made.id) and not _rest.has(made.id))) {
+        ended.has(made)
+      }
+    }
+
     if ours.expunged.has(id) { continue }
-    for uid in ours.uncontested_uids(id) { ended.add(Claim { uid, id }) }
+    spec before = ended
+    uids = ours.uncontested_uids(id)
+    for at, uid in uids {
+      invariant every made: Claim {
+        ended.has(made) == (before.has(made) or (made.id == id and uids[..at].has(made.uid)))
+      }
+
+      ended.add(Claim { uid, id })
+    }
   }
 
   ended.keys().sorted_by(made => made.uid)

@@ -11,6 +11,17 @@ pub type Mailbox { pub readonly state: State, pub readonly max_uid: Uid }
   claim @state.highest <= @max_uid
   // No message is lost: every identifier that's known and isn't expunged has a live UID.
   claim is_settled(@state)
+  claim every method { @max_uid == old @max_uid }
+  // A UID that a client may have seen never comes to name other mail, and never comes back to life.
+  claim every method {
+    every made in old @state.claims {
+      if @state.resolve(made.uid) is :live(id) { (old @state).resolve(made.uid) == :live(id) }
+    }
+  }
+  // Expunged mail stays expunged.
+  claim every method {
+    every id in old @state.expunged { @state.expunged.has(id) }
+  }
 
 pub type Delivery = accepted(Uid) | already_live(Uid) | deleted | full
 pub data Overflow {}
@@ -106,10 +117,19 @@ pub fn Mailbox.merge(edit self, theirs: State) {
     }
   }
 
+  claim terminates
+  claim never panics
+
   homeless = homeless_in_order(@state, theirs)
   if max(@state.highest, theirs.highest) + homeless.size > @max_uid { fail Overflow {} }
   @state.add_all(theirs)
   @state.add_on_next_uids(homeless)
+
+  prove every made in ours.claims {
+    if @state.resolve(made.uid) is :live(id) { ours.resolve(made.uid) == :live(id) }
+  } by {
+    growth_renames_nothing(ours, @state, made)
+  }
 
   prove every id: Id {
     if knows(@state, id) and not @state.expunged.has(id) { has_home(@state, id) }

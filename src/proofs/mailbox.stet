@@ -1,4 +1,4 @@
-// The lemmas behind P4.
+// The lemmas behind a merge's claims.
 part of mailbox
 
 proof fn has_home_after_merge(ours: State, theirs: State, homeless: [Id], merged: State, id: Id) {
@@ -35,4 +35,16 @@ proof fn home_is_live(state: State, id: Id) {
   claim any uid: Uid { state.resolve(uid) == :live(id) }
 
   if state.uncontested_uids(id).first() is some(uid) { prove state.resolve(uid) == :live(id) }
+}
+
+proof fn growth_renames_nothing(earlier: State, later: State, made: Claim) {
+  require every kept in earlier.claims { later.claims.has(kept) }
+  require every id in earlier.expunged { later.expunged.has(id) }
+  require earlier.claims.has(made)
+  claim if later.resolve(made.uid) is :live(id) { earlier.resolve(made.uid) == :live(id) }
+
+  if later.resolve(made.uid) is :live(id) {
+    prove not has_rival(later.claims, made.uid, id) and id == made.id
+    prove not has_rival(earlier.claims, made.uid, id)
+  }
 }
