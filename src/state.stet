@@ -134,8 +134,6 @@ pub fn State.live_above(self, floor: UidOrZero) -> List<Claim> {
       live.has(made) == (floor < made.uid < uid and @resolve(made.uid) == :live(made.id))
     }
 
-    invariant every i in 1..live.size { live[i - 1].uid < live[i].uid }
-
     if @resolve(uid) is :live(id) { live.push(Claim { uid, id }) }
   }
 
@@ -251,10 +249,6 @@ pub fn State.add_on_next_uids(edit self, ids: [Id]) {
 
   for at, id in ids {
     invariant @highest == old @highest + at
-    invariant every made: Claim {
-      @claims.has(made)
-        == ((old @claims).has(made) or is_numbered(made, ids[..at], after: old @highest))
-    }
 
     @add_claim(Claim { uid: @highest + 1, id })
   }

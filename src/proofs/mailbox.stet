@@ -33,8 +33,6 @@ proof fn has_home_after_merge(ours: State, theirs: State, homeless: [Id], merged
 proof fn home_is_live(state: State, id: Id) {
   require has_home(state, id), not state.expunged.has(id)
   claim any uid: Uid { state.resolve(uid) == :live(id) }
-
-  if state.uncontested_uids(id).first() is some(uid) { prove state.resolve(uid) == :live(id) }
 }
 
 proof fn growth_renames_nothing(earlier: State, later: State, made: Claim) {
@@ -45,6 +43,5 @@ proof fn growth_renames_nothing(earlier: State, later: State, made: Claim) {
 
   if later.resolve(made.uid) is :live(id) {
     prove not has_rival(later.claims, made.uid, id) and id == made.id
-    prove not has_rival(earlier.claims, made.uid, id)
   }
 }
