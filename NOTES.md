@@ -12,3 +12,12 @@ None.
 5. No UID is above the maximum. A merge is refused only if it needs one, and then nothing changes (P2).
 6. Once each node has merged the other's fresh state, they show the same mailbox, and late or
    repeated messages don't disturb it (P7).
+
+## Other rules that a user would notice
+- Only a line feed ends a line, and only spaces part words. So an event with a tab, a carriage return or
+  a byte-order mark is refused, and a file with CR LF line ends stops at its first event.
+- A comment may hold any bytes, even ones that aren't UTF-8.
+- `--help` and `--max-uid=N` are malformed arguments, like any other.
+- If standard input can't be read, the program prints `can't read the input: …` and exits with 2.
+- If standard output is closed, the program ends with 141. If output is lost otherwise, it ends with 101.
+- Syncs are still numbered past 4294967295, though `recv` and `drop` can't name those messages.
