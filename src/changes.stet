@@ -1,17 +1,34 @@
 // What a merge changes for a node's clients (R8).
-import ./mailbox { Mailbox }
-import ./state { Claim, State, has_rival }
+import ./homeless { homeless_in_order }
+import ./mailbox { Mailbox, is_merge_of }
+import ./state { Claim, State, has_no_gaps, has_rival, is_ascending }
 
-// Both lists are in ascending order of UID.
 pub data Changes { vanished: List<Claim>, appeared: List<Claim> }
 
 pub fn merge_and_report(edit mailbox: Mailbox, theirs: State) -> Changes {
   spec ours = old mailbox.state
+  spec movers = homeless_in_order(ours, theirs)
+
+  // It's refused exactly when the merge is (P2), and then changes nothing. Otherwise it makes the
+  // merge's change (P3) and no other.
+  claim succeeds == (max(ours.highest, theirs.highest) + movers.size <= old mailbox.max_uid)
+  claim if fails { identical(mailbox, old mailbox) }
+  claim if succeeds { is_merge_of(mailbox.state, ours, theirs, movers) }
+  claim mailbox.max_uid == old mailbox.max_uid
 
   // Whatever is announced is live, and is above every UID that the node had.
   claim if succeeds {
     every made in result.appeared {
       made.uid > ours.highest and mailbox.state.resolve(made.uid) == :live(made.id)
+    }
+  }
+
+  // If the node's UIDs had no gaps (R12), exactly those that become live are announced.
+  claim if succeeds and has_no_gaps(ours) {
+    every made: Claim {
+      result.appeared.has(made)
+        == (mailbox.state.resolve(made.uid) == :live(made.id)
+          and ours.resolve(made.uid) is not :live(_))
     }
   }
 
@@ -23,6 +40,14 @@ pub fn merge_and_report(edit mailbox: Mailbox, theirs: State) -> Changes {
           and mailbox.state.resolve(made.uid) is not :live(_))
     }
   }
+
+  // Both lists ascend, so neither has a UID twice.
+  claim if succeeds {
+    is_ascending(result.vanished) and is_ascending(result.appeared)
+  }
+
+  claim terminates
+  claim never panics
 
   highest_before = mailbox.state.highest
   vanished = ended_by(mailbox.state, theirs)

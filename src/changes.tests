@@ -1,4 +1,5 @@
 import ./helpers { state_of }
+import ./mailbox { Overflow }
 import ./state { Uid }
 
 fn changes(vanished: [(Uid, Str)], appeared: [(Uid, Str)]) -> Changes {
@@ -21,4 +22,14 @@ test "mail that arrives already expunged is never announced" {
   var mailbox = Mailbox.new(9)
   theirs = state_of([(1, "a"), (2, "b")], expunged: ["a"])
   expect merge_and_report(edit mailbox, theirs) == changes([], [(2, "b")])
+}
+
+test "a refused merge reports nothing and changes nothing" {
+  var mailbox = Mailbox.new(3)
+  mailbox.merge(state_of([(1, "a"), (2, "b")]))
+  before = copy mailbox
+  expect merge_and_report(edit mailbox, state_of([(1, "x"), (2, "b")], expunged: [
+    "b",
+  ])) fails Overflow {}
+  expect mailbox == before
 }

@@ -26,6 +26,19 @@ pub type Mailbox { pub readonly state: State, pub readonly max_uid: Uid }
 pub type Delivery = accepted(Uid) | already_live(Uid) | deleted | full
 pub data Overflow {}
 
+// `merged` is exactly the union, with one more claim for each of `movers` on the next UIDs (R6).
+pub spec fn is_merge_of(merged: State, ours: State, theirs: State, movers: [Id]) -> Bool {
+  (every id: Id {
+    merged.expunged.has(id) == (ours.expunged.has(id) or theirs.expunged.has(id))
+  })
+    and every made: Claim {
+      merged.claims.has(made)
+        == (ours.claims.has(made)
+          or theirs.claims.has(made)
+          or is_numbered(made, movers, after: max(ours.highest, theirs.highest)))
+    }
+}
+
 pub fn Mailbox.new(max_uid: Uid) -> Mailbox { Mailbox { state: State.new(), max_uid } }
 
 // R4

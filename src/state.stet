@@ -85,6 +85,19 @@ pub spec fn is_settled(state: State) -> Bool {
   every made in state.claims { state.expunged.has(made.id) or has_home(state, made.id) }
 }
 
+// Every UID from 1 to the highest is claimed.
+pub spec fn has_no_gaps(state: State) -> Bool {
+  every uid in 1..=state.highest { is_claimed(state, uid) }
+}
+
+pub spec fn is_claimed(state: State, uid: Int) -> Bool {
+  any made in state.claims { made.uid == uid }
+}
+
+pub spec fn is_ascending(claims: [Claim]) -> Bool {
+  every i in 1..claims.size { claims[i - 1].uid < claims[i].uid }
+}
+
 // The claim is one of those that put `ids` on consecutive UIDs, beginning one above `after`.
 pub spec fn is_numbered(made: Claim, ids: [Id], after: Int) -> Bool {
   after < made.uid <= after + ids.size and made.id == ids[made.uid - after - 1]
