@@ -1,8 +1,10 @@
 // One node's mailbox, and the changes that the rules allow to it.
-import ./homeless { has_rival_in_either, homeless_in_order, is_homeless }
+import ./homeless {
+  are_homeless_in_order, goes_before, has_rival_in_either, homeless_in_order, is_homeless,
+}
 import ./state {
-  Claim, Id, Resolution, State, Uid, has_home, has_rival, highest_possible_uid, is_numbered,
-  is_settled, knows,
+  Claim, Id, Resolution, State, Uid, has_home, has_rival, highest_possible_uid, home_is_live,
+  is_numbered, is_settled, knows, meets_r12, has_no_gaps, has_no_doubles, is_claimed,
 }
 
 part proofs/mailbox
@@ -39,7 +41,12 @@ pub spec fn is_merge_of(merged: State, ours: State, theirs: State, movers: [Id])
     }
 }
 
-pub fn Mailbox.new(max_uid: Uid) -> Mailbox { Mailbox { state: State.new(), max_uid } }
+pub fn Mailbox.new(max_uid: Uid) -> Mailbox {
+  claim result.state.claims.is_empty() and result.state.expunged.is_empty()
+  claim result.max_uid == max_uid and meets_r12(result.state)
+
+  Mailbox { state: State.new(), max_uid }
+}
 
 // R4
 pub fn Mailbox.deliver(edit self, id: Id) -> Delivery {
@@ -60,6 +67,10 @@ pub fn Mailbox.deliver(edit self, id: Id) -> Delivery {
   }
 
   claim identical(@state.expunged, old @state.expunged)
+
+  // R12 is kept, and mail that's accepted can be fetched at the UID that it was given.
+  claim if meets_r12(old @state) { meets_r12(@state) }
+  claim if meets_r12(old @state) and result is :accepted(uid) { @state.resolve(uid) == :live(id) }
 
   if @state.highest_of(id) > 0 {
     if @state.expunged.has(id) { return :deleted }
@@ -86,6 +97,8 @@ pub fn Mailbox.expunge(edit self, uid: Uid) -> Resolution {
   claim every id: Id {
     @state.expunged.has(id) == ((old @state.expunged).has(id) or result == :live(id))
   }
+
+  claim if meets_r12(old @state) { meets_r12(@state) }
 
   found = @state.resolve(uid)
   if found is :live(id) { @state.add_expunged(id) }
@@ -130,6 +143,9 @@ pub fn Mailbox.merge(edit self, theirs: State) {
     }
   }
 
+  // R12 holds of the result, if it held of both states.
+  claim if meets_r12(ours) and meets_r12(theirs) { meets_r12(@state) }
+
   claim terminates
   claim never panics
 
@@ -137,6 +153,10 @@ pub fn Mailbox.merge(edit self, theirs: State) {
   if max(@state.highest, theirs.highest) + homeless.size > @max_uid { fail Overflow {} }
   @state.add_all(theirs)
   @state.add_on_next_uids(homeless)
+
+  prove if meets_r12(ours) and meets_r12(theirs) { meets_r12(@state) } by {
+    merge_keeps_r12(@state, ours, theirs, homeless)
+  }
 
   prove every made in ours.claims {
     if @state.resolve(made.uid) is :live(id) { ours.resolve(made.uid) == :live(id) }

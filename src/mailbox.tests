@@ -49,6 +49,12 @@ test "an expunge reaches the other side, and its UID still collides" {
   expect ours.deliver("m") == :deleted
 }
 
+test "mail that both sides accepted under different UIDs ends up live at just one" {
+  var ours = mailbox_of(["a", "b"])
+  ours.merge(mailbox_of(["b", "a"]).state)
+  expect ours.state.live_above(0) == [Claim { uid: 3, id: "a" }, Claim { uid: 4, id: "b" }]
+}
+
 test "a merge may use the maximum UID, and one that needs more changes nothing" {
   var fits = mailbox_of(["n"], max_uid: 3), too_small = mailbox_of(["n"], max_uid: 2)
   fits.merge(mailbox_of(["m"]).state)

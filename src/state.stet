@@ -94,6 +94,50 @@ pub spec fn is_claimed(state: State, uid: Int) -> Bool {
   any made in state.claims { made.uid == uid }
 }
 
+// No identifier has two UIDs to itself.
+pub spec fn has_no_doubles(state: State) -> Bool {
+  every first in state.claims {
+    every second in state.claims {
+      if first.id == second.id and first.uid < second.uid {
+        has_rival(state.claims, first.uid, first.id)
+          or has_rival(state.claims, second.uid, first.id)
+      }
+    }
+  }
+}
+
+// R12. A node also knows all the mail that it holds as expunged, so new mail is never born
+// expunged.
+pub spec fn meets_r12(state: State) -> Bool {
+  has_no_gaps(state)
+    and is_settled(state)
+    and has_no_doubles(state)
+    and every id in state.expunged { knows(state, id) }
+}
+
+// What `meets_r12` means to a client: no UID below the next is missing, and known mail that isn't
+// expunged is live at exactly one.
+pub proof fn r12_as_fetched(state: State, id: Id) {
+  require meets_r12(state)
+  claim every uid in 1..=state.highest { state.resolve(uid) is not :unclaimed }
+  claim (any uid: Uid { state.resolve(uid) == :live(id) })
+    == (knows(state, id) and not state.expunged.has(id))
+  claim every first: Uid {
+    every second: Uid {
+      if state.resolve(first) == :live(id) and state.resolve(second) == :live(id) {
+        first == second
+      }
+    }
+  }
+
+  if knows(state, id) and not state.expunged.has(id) { home_is_live(state, id) }
+}
+
+pub proof fn home_is_live(state: State, id: Id) {
+  require has_home(state, id), not state.expunged.has(id)
+  claim any uid: Uid { state.resolve(uid) == :live(id) }
+}
+
 pub spec fn is_ascending(claims: [Claim]) -> Bool {
   every i in 1..claims.size { claims[i - 1].uid < claims[i].uid }
 }

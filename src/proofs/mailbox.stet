@@ -1,6 +1,107 @@
 // The lemmas behind a merge's claims.
 part of mailbox
 
+pub proof fn merge_keeps_r12(merged: State, ours: State, theirs: State, movers: [Id]) {
+  require meets_r12(ours), meets_r12(theirs)
+  require are_homeless_in_order(ours, theirs, movers), is_merge_of(merged, ours, theirs, movers)
+  require max(ours.highest, theirs.highest) + movers.size <= highest_possible_uid
+  claim meets_r12(merged)
+
+  prove every made in ours.claims { merged.claims.has(made) }
+  prove every made in theirs.claims { merged.claims.has(made) }
+  prove every uid in 1..=merged.highest { is_claimed(merged, uid) } by {
+    is_claimed_after_merge(merged, ours, theirs, movers, uid)
+  }
+
+  prove every made in merged.claims {
+    merged.expunged.has(made.id) or has_home(merged, made.id)
+  } by {
+    if not merged.expunged.has(made.id) {
+      has_home_after_merge(ours, theirs, movers, merged, made.id)
+    }
+  }
+
+  prove every first in merged.claims {
+    every second in merged.claims {
+      if first.id == second.id and first.uid < second.uid {
+        has_rival(merged.claims, first.uid, first.id)
+          or has_rival(merged.claims, second.uid, first.id)
+      }
+    }
+  } by {
+    no_double_after_merge(merged, ours, theirs, movers, first, second)
+  }
+
+  prove every id in merged.expunged { knows(merged, id) }
+}
+
+proof fn is_claimed_after_merge(merged: State, ours: State, theirs: State, movers: [Id], uid: Uid) {
+  require has_no_gaps(ours), has_no_gaps(theirs), is_merge_of(merged, ours, theirs, movers)
+  require uid <= merged.highest
+  claim is_claimed(merged, uid)
+
+  union_highest = max(ours.highest, theirs.highest)
+  prove every made in merged.claims { made.uid <= union_highest + movers.size }
+  if uid > union_highest {
+    prove merged.claims.has(Claim { uid, id: movers[uid - union_highest - 1] })
+  } else {
+    prove is_claimed(ours, uid) or is_claimed(theirs, uid)
+  }
+}
+
+proof fn no_double_after_merge(
+  merged: State,
+  ours: State,
+  theirs: State,
+  movers: [Id],
+  first: Claim,
+  second: Claim,
+) {
+  require has_no_gaps(ours), has_no_gaps(theirs), has_no_doubles(ours), has_no_doubles(theirs)
+  require are_homeless_in_order(ours, theirs, movers), is_merge_of(merged, ours, theirs, movers)
+  require merged.claims.has(first),
+    merged.claims.has(second),
+    first.id == second.id,
+    first.uid < second.uid
+  claim has_rival(merged.claims, first.uid, first.id)
+    or has_rival(merged.claims, second.uid, first.id)
+
+  prove every made in ours.claims { merged.claims.has(made) }
+  prove every made in theirs.claims { merged.claims.has(made) }
+
+  union_highest = max(ours.highest, theirs.highest)
+  if ours.claims.has(second) {
+    no_double_in_superset(ours, merged, first, second)
+  } else if theirs.claims.has(second) {
+    no_double_in_superset(theirs, merged, first, second)
+  } else if first.uid <= union_highest {
+    // It was homeless, so every UID that it claimed in the union has a rival.
+    prove movers.has(first.id) and has_rival_in_either(ours, theirs, first.uid, first.id)
+  } else {
+    // Nobody moves twice.
+    prove goes_before(
+      ours,
+      theirs,
+      movers[first.uid - union_highest - 1],
+      movers[second.uid - union_highest - 1],
+    )
+  }
+}
+
+// The state that made the higher claim has no gaps, so it has a claim on the lower UID as well.
+// That is either a rival, or the same identifier, which that state doesn't double.
+proof fn no_double_in_superset(side: State, merged: State, first: Claim, second: Claim) {
+  require has_no_gaps(side),
+    has_no_doubles(side),
+    every made in side.claims { merged.claims.has(made) }
+  require side.claims.has(second), first.id == second.id, first.uid < second.uid
+  claim has_rival(merged.claims, first.uid, first.id)
+    or has_rival(merged.claims, second.uid, first.id)
+
+  prove is_claimed(side, first.uid)
+  prove side.claims.has(first) or has_rival(side.claims, first.uid, first.id)
+}
+
 proof fn has_home_after_merge(ours: State, theirs: State, homeless: [Id], merged: State, id: Id) {
   require every made: Claim {
     merged.claims.has(made)
@@ -28,11 +129,6 @@ proof fn has_home_after_merge(ours: State, theirs: State, homeless: [Id], merged
       }
     }
   }
-}
-
-proof fn home_is_live(state: State, id: Id) {
-  require has_home(state, id), not state.expunged.has(id)
-  claim any uid: Uid { state.resolve(uid) == :live(id) }
 }
 
 proof fn growth_renames_nothing(earlier: State, later: State, made: Claim) {
