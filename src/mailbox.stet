@@ -3,8 +3,8 @@ import ./homeless {
   are_homeless_in_order, goes_before, has_rival_in_either, homeless_in_order, is_homeless,
 }
 import ./state {
-  Claim, Id, Resolution, State, Uid, has_home, has_rival, highest_possible_uid, home_is_live,
-  is_numbered, is_settled, knows, meets_r12, has_no_gaps, has_no_doubles, is_claimed,
+  Claim, Id, Resolution, State, Uid, has_home, has_rival, grew_into, highest_possible_uid,
+  home_is_live, is_numbered, is_settled, knows, meets_r12, has_no_gaps, has_no_doubles, is_claimed,
 }
 
 part proofs/mailbox
@@ -20,6 +20,8 @@ pub type Mailbox { pub readonly state: State, pub readonly max_uid: Uid }
       if @state.resolve(made.uid) is :live(id) { (old @state).resolve(made.uid) == :live(id) }
     }
   }
+  // The state only grows, so every earlier version of it can still be read back.
+  claim every method { grew_into(old @state, @state) }
   // Expunged mail stays expunged.
   claim every method {
     every id in old @state.expunged { @state.expunged.has(id) }

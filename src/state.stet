@@ -55,6 +55,14 @@ pub type State {
       @holdings.get(id) is some(held) and held.uncontested.has(uid)
     }
   }
+  // Both sets only grow, at their ends, which is what lets a Version stand for an earlier state.
+  claim every method { grew_into(old self, self) }
+
+// Each set of `later` begins with the items of `earlier`, in the same order.
+pub spec fn grew_into(earlier: State, later: State) -> Bool {
+  earlier.claims.keys().is_prefix_of(later.claims.keys())
+    and earlier.expunged.keys().is_prefix_of(later.expunged.keys())
+}
 
 // Two or more different identifiers claim the UID.
 pub spec fn is_contested(claims: Set<Claim>, uid: Int) -> Bool {
@@ -234,6 +242,15 @@ pub fn State.version(self) -> Version {
 // What this state had at `until`, and didn't have at `since`.
 pub fn State.added_between(self, since: Version, until: Version) -> State {
   require until.claim_count <= @claims.size, until.expunged_count <= @expunged.size
+  claim every made: Claim {
+    result.claims.has(made)
+      == any at in since.claim_count..until.claim_count { @claims.key_at(at) == made }
+  }
+
+  claim every id: Id {
+    result.expunged.has(id)
+      == any at in since.expunged_count..until.expunged_count { @expunged.key_at(at) == id }
+  }
 
   var added = State.new()
   for at in since.claim_count..until.claim_count { added.add_claim(@claims.key_at(at)) }

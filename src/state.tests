@@ -32,3 +32,12 @@ test "an earlier version can be read back, in whole or in part" {
   expect state.added_between(first, second) == state_of([(2, "b")], expunged: ["a"])
   expect state.added_between(second, first) == State.new()
 }
+
+test "adding what a state already has doesn't move its version" {
+  var state = state_of([(1, "a"), (2, "b")], expunged: ["b", "a"])
+  before = state.version()
+  state.add_all(state_of([(2, "b"), (1, "a")], expunged: ["a", "b"]))
+  expect state.version() == before
+  expect state.added_between(Version {}, Version { claim_count: 1, expunged_count: 1 })
+    == state_of([(1, "a")], expunged: ["b"])
+}
