@@ -1,9 +1,17 @@
 // What a merge changes for a node's clients (R8).
 import ./homeless { homeless_in_order }
 import ./mailbox { Mailbox, is_merge_of }
-import ./state { Claim, State, has_no_gaps, has_rival, is_ascending }
+import ./state { Claim, State, grew_into, has_no_gaps, has_rival, is_ascending }
 
 pub data Changes { vanished: List<Claim>, appeared: List<Claim> }
+
+// The list ascends, and has exactly the UIDs that are live in one state and not in the other.
+pub spec fn lists_live_only_in(list: [Claim], state: State, not_in: State) -> Bool {
+  is_ascending(list) and every made: Claim {
+    list.has(made)
+      == (state.resolve(made.uid) == :live(made.id) and not_in.resolve(made.uid) is not :live(_))
+  }
+}
 
 pub fn merge_and_report(edit mailbox: Mailbox, theirs: State) -> Changes {
   spec ours = old mailbox.state
@@ -14,7 +22,7 @@ pub fn merge_and_report(edit mailbox: Mailbox, theirs: State) -> Changes {
   claim succeeds == (max(ours.highest, theirs.highest) + movers.size <= old mailbox.max_uid)
   claim if fails { identical(mailbox, old mailbox) }
   claim if succeeds { is_merge_of(mailbox.state, ours, theirs, movers) }
-  claim mailbox.max_uid == old mailbox.max_uid
+  claim mailbox.max_uid == old mailbox.max_uid and grew_into(ours, mailbox.state)
 
   // Whatever is announced is live, and is above every UID that the node had.
   claim if succeeds {
@@ -23,28 +31,17 @@ pub fn merge_and_report(edit mailbox: Mailbox, theirs: State) -> Changes {
     }
   }
 
-  // If the node's UIDs had no gaps (R12), exactly those that become live are announced.
+  // Exactly the UIDs that stop being live are reported, with the identifiers that they named. So
+  // are exactly those that become live, if the node's UIDs had no gaps (R12).
+  claim if succeeds {
+    lists_live_only_in(result.vanished, ours, not_in: mailbox.state)
+  }
+
   claim if succeeds and has_no_gaps(ours) {
-    every made: Claim {
-      result.appeared.has(made)
-        == (mailbox.state.resolve(made.uid) == :live(made.id)
-          and ours.resolve(made.uid) is not :live(_))
-    }
+    lists_live_only_in(result.appeared, mailbox.state, not_in: ours)
   }
 
-  // Exactly the UIDs that stop being live are reported, with the identifiers that they named.
-  claim if succeeds {
-    every made: Claim {
-      result.vanished.has(made)
-        == (ours.resolve(made.uid) == :live(made.id)
-          and mailbox.state.resolve(made.uid) is not :live(_))
-    }
-  }
-
-  // Both lists ascend, so neither has a UID twice.
-  claim if succeeds {
-    is_ascending(result.vanished) and is_ascending(result.appeared)
-  }
+  claim if succeeds { is_ascending(result.appeared) }
 
   claim terminates
   claim never panics

@@ -1,19 +1,9 @@
 // The two nodes and the network between them, and the answer to each event.
-import ./changes { merge_and_report }
+import ./changes { Changes }
 import ./events { Event, Node }
+import ./host { Host, Message, holds_version, was_sent_from }
 import ./mailbox { Mailbox, Overflow }
-import ./state { Id, Resolution, State, Uid, Version }
-
-// The mailbox and `merged` are the node's durable record. Each change is made to them whole, before
-// the answer, and the node keeps nothing else that a crash could lose (R11).
-type Host {
-  mailbox: Mailbox,
-  merged: Version = Version {},  // the latest of the other node's versions that it has merged
-  is_up: Bool = true,
-}
-
-// The version stands for a copy of the sender's whole state at the sending (R9), and takes no room.
-type Message { sender: Node, version: Version }
+import ./state { Id, Resolution, State, Uid, meets_r12 }
 
 pub type Cluster {
   a: Host,
@@ -22,6 +12,15 @@ pub type Cluster {
   sent_count: Size = 0,
   is_split: Bool = false,
 }
+  // R12 holds at both nodes, after every event.
+  claim meets_r12(@a.mailbox.state) and meets_r12(@b.mailbox.state)
+  // Each node has all that it counts as merged.
+  claim holds_version(@a.mailbox.state, @b.mailbox.state, @a.merged)
+  claim holds_version(@b.mailbox.state, @a.mailbox.state, @b.merged)
+  // Each message's version still stands for the state that was sent.
+  claim every _, message in @in_flight {
+    was_sent_from(message, if message.sender == :a { @a.mailbox.state } else { @b.mailbox.state })
+  }
 
 pub fn Cluster.new(max_uid: Uid) -> Cluster {
   Cluster { a: Host { mailbox: Mailbox.new(max_uid) }, b: Host { mailbox: Mailbox.new(max_uid) } }
@@ -89,7 +88,13 @@ fn Cluster.expunge(edit self, node: Node, uid: Uid) -> Text {
 
 fn Cluster.sync(edit self, node: Node) -> Text {
   @sent_count += 1
-  @in_flight[@sent_count] = Message { sender: node, version: @host(node).mailbox.state.version() }
+  state = @host(node).mailbox.state
+  @in_flight[@sent_count] = Message {
+    sender: node,
+    version: state.version(),
+    whole: proof_only(state),
+  }
+
   "{node.label} sent {@sent_count}"
 }
 
@@ -100,20 +105,20 @@ fn Cluster.receive(edit self, number: Int) -> List<Text> {
   label = node.label
   if not @host(node).is_up { return ["{label} down"] }
 
-  // Leaving out what the receiver merged earlier doesn't change the union, so a merge takes time
-  // only for what's new.
-  news = @host(message.sender).mailbox.state.added_between(@host(node).merged, message.version)
-  edit receiver = @host(node)
-  changes = merge_and_report(edit receiver.mailbox, news) catch Overflow {} {
-    return ["{label} overflow {number}"]
-  }
-
-  receiver.merged = receiver.merged.later_of(message.version)
-
+  changes = @merge(message) catch Overflow {} { return ["{label} overflow {number}"] }
   var lines: List<Text> = ["{label} merged {number}"]
   for made in changes.vanished { lines.push("{label} vanish {made.uid} {made.id}") }
   for made in changes.appeared { lines.push("{label} uid {made.uid} {made.id}") }
   lines
+}
+
+fn Cluster.merge(edit self, message: Message) -> Changes {
+  proved require was_sent_from(message, @host(message.sender).mailbox.state)
+
+  match message.sender {
+    :a => @b.receive(message, sender: @a.mailbox.state)
+    :b => @a.receive(message, sender: @b.mailbox.state)
+  }
 }
 
 fn Cluster.drop(edit self, number: Int) -> Text {

@@ -76,3 +76,19 @@ test "a refused message stays in flight, and merges once an expunge leaves room"
     max_uid: 2,
   )
 }
+
+test "a refused message isn't counted as merged, so an older one still brings its mail" {
+  expect_answers(
+    steps: [
+      ("deliver A m", "A uid 1 m"),
+      ("sync A", "A sent 1"),
+      ("deliver A o", "A uid 2 o"),
+      ("sync A", "A sent 2"),
+      ("deliver B n", "B uid 1 n"),
+      ("recv 2", "B overflow 2"),
+      ("recv 1", "B merged 1; B vanish 1 n; B uid 2 m; B uid 3 n"),
+      ("recv 2", "B overflow 2"),
+    ],
+    max_uid: 3,
+  )
+}

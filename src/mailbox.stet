@@ -43,6 +43,23 @@ pub spec fn is_merge_of(merged: State, ours: State, theirs: State, movers: [Id])
     }
 }
 
+// R6 and R7 allow a merge of the two states, and it gives `merged`.
+pub spec fn merges_to(merged: State, ours: State, theirs: State, max_uid: Uid) -> Bool {
+  any movers: List<Id> {
+    are_homeless_in_order(ours, theirs, movers)
+      and max(ours.highest, theirs.highest) + movers.size <= max_uid
+      and is_merge_of(merged, ours, theirs, movers)
+  }
+}
+
+// R7 refuses a merge of the two states.
+pub spec fn overflows(ours: State, theirs: State, max_uid: Uid) -> Bool {
+  any movers: List<Id> {
+    are_homeless_in_order(ours, theirs, movers)
+      and max(ours.highest, theirs.highest) + movers.size > max_uid
+  }
+}
+
 pub fn Mailbox.new(max_uid: Uid) -> Mailbox {
   claim result.state.claims.is_empty() and result.state.expunged.is_empty()
   claim result.max_uid == max_uid and meets_r12(result.state)

@@ -1,0 +1,76 @@
+// One node, and the messages that it sends and merges (R9).
+import ./changes { Changes, lists_live_only_in, merge_and_report }
+import ./events { Node }
+import ./homeless {
+  are_homeless_in_order, goes_before, homeless_in_order, is_homeless, has_rival_in_either,
+}
+import ./mailbox { Mailbox, is_merge_of, merge_keeps_r12, merges_to, overflows }
+import ./state { Claim, Id, State, Version, grew_into, meets_r12, knows }
+
+part proofs/host
+
+// The mailbox and `merged` are the node's durable record. Each change is made to them whole, before
+// the answer, and the node keeps nothing else that a crash could lose (R11).
+pub data Host {
+  mailbox: Mailbox,
+  merged: Version = Version {},  // the latest of the other node's versions that it has merged
+  is_up: Bool = true,
+}
+
+// The version stands for a copy of the sender's whole state at the sending, and takes no room.
+// `whole` is that copy, which only proofs have.
+pub data Message { sender: Node, version: Version, whole: ProofOnly<State> }
+
+// The message's copy meets R12, and is what the sender's state was at the message's version.
+pub spec fn was_sent_from(message: Message, sender: State) -> Bool {
+  meets_r12(message.whole)
+    and grew_into(message.whole, sender)
+    and message.version.claim_count == message.whole.claims.size
+    and message.version.expunged_count == message.whole.expunged.size
+}
+
+// `holder` has all that `state` had at that version.
+pub spec fn holds_version(holder: State, state: State, version: Version) -> Bool {
+  version.claim_count <= state.claims.size
+    and version.expunged_count <= state.expunged.size
+    and every at in 0..version.claim_count { holder.claims.has(state.claims.keys()[at]) }
+    and every at in 0..version.expunged_count { holder.expunged.has(state.expunged.keys()[at]) }
+}
+
+// Merges a message, by reading from the sender's present state the part that's new here.
+pub fn Host.receive(edit self, message: Message, sender: State) -> Changes {
+  proved require meets_r12(@mailbox.state), was_sent_from(message, sender)
+  proved require holds_version(@mailbox.state, sender, @merged)
+  spec ours = old @mailbox.state
+
+  // R9: the refusal, the new state and the report are those of a merge with the whole copy.
+  claim if fails {
+    overflows(ours, message.whole, @mailbox.max_uid) and identical(self, old self)
+  }
+
+  claim if succeeds {
+    merges_to(@mailbox.state, ours, message.whole, @mailbox.max_uid)
+  }
+
+  claim if succeeds {
+    lists_live_only_in(result.vanished, ours, not_in: @mailbox.state)
+      and lists_live_only_in(result.appeared, @mailbox.state, not_in: ours)
+  }
+
+  claim meets_r12(@mailbox.state) and holds_version(@mailbox.state, sender, @merged)
+  claim grew_into(ours, @mailbox.state)
+  claim @mailbox.max_uid == old @mailbox.max_uid and @is_up == old @is_up
+
+  // Leaving out what the receiver merged earlier doesn't change the union, so a merge takes time
+  // only for what's new.
+  news = sender.added_between(@merged, message.version)
+  proof news_completes_union(ours, news, message, sender, @merged)
+  proof same_union_has_same_highest(ours, news, message.whole)
+  spec movers = homeless_in_order(ours, news)
+  proof same_union_has_same_movers(ours, news, message.whole, movers)
+  changes = merge_and_report(edit @mailbox, news)
+  prove is_merge_of(@mailbox.state, ours, message.whole, movers)
+  proof merge_keeps_r12(@mailbox.state, ours, message.whole, movers)
+  @merged = @merged.later_of(message.version)
+  changes
+}
