@@ -1,8 +1,8 @@
 // The two nodes and the network between them, and the answer to each event.
-import ./changes { Changes }
+import ./changes { Changes, lists_live_only_in }
 import ./events { Event, Node }
 import ./host { Host, Message, holds_version, was_sent_from }
-import ./mailbox { Mailbox, Overflow }
+import ./mailbox { Mailbox, Overflow, merges_to, overflows }
 import ./state { Id, Resolution, State, Uid, meets_r12 }
 
 pub type Cluster {
@@ -21,6 +21,45 @@ pub type Cluster {
   claim every _, message in @in_flight {
     was_sent_from(message, if message.sender == :a { @a.mailbox.state } else { @b.mailbox.state })
   }
+  // Messages are numbered in order of sending, so a new one never replaces another.
+  claim every number, _ in @in_flight { 1 <= number <= @sent_count }
+
+spec fn state_at(cluster: Cluster, node: Node) -> State { cluster.host(node).mailbox.state }
+
+// The event is a `recv` that passes the checks of R10.
+spec fn arrives(cluster: Cluster, number: Int) -> Bool {
+  cluster.in_flight.get(number) is some(message)
+    and not cluster.is_split
+    and cluster.host(peer_of(message.sender)).is_up
+}
+
+spec fn may_change(cluster: Cluster, event: Event, node: Node) -> Bool {
+  match event {
+    :deliver(at, _) | :expunge(at, _) => at == node and cluster.host(node).is_up
+    :recv(number) => arrives(cluster, number) and cluster.in_flight.get(number)?.sender != node
+    else => false
+  }
+}
+
+// The lines are the answer of R8 to a merge that took the node from one state to the other.
+spec fn announces(lines: [Text], node: Node, number: Int, before: State, after: State) -> Bool {
+  any changes: Changes {
+    lists_live_only_in(changes.vanished, before, not_in: after)
+      and lists_live_only_in(changes.appeared, after, not_in: before)
+      and spells(lines, node, number, changes)
+  }
+}
+
+spec fn spells(lines: [Text], node: Node, number: Int, changes: Changes) -> Bool {
+  lines.size == 1 + changes.vanished.size + changes.appeared.size
+    and lines[0] == "{node.label} merged {number}"
+    and every at, made in changes.vanished {
+      lines[1 + at] == "{node.label} vanish {made.uid} {made.id}"
+    }
+    and every at, made in changes.appeared {
+      lines[1 + changes.vanished.size + at] == "{node.label} uid {made.uid} {made.id}"
+    }
+}
 
 pub fn Cluster.new(max_uid: Uid) -> Cluster {
   Cluster { a: Host { mailbox: Mailbox.new(max_uid) }, b: Host { mailbox: Mailbox.new(max_uid) } }
@@ -28,6 +67,62 @@ pub fn Cluster.new(max_uid: Uid) -> Cluster {
 
 // Returns the lines of the answer.
 pub fn Cluster.handle(edit self, event: Event) -> List<Text> {
+  spec before = old self
+
+  // R9: a sync by a node that's up sends its whole state, under the next number.
+  claim if event is :sync(node) and before.host(node).is_up {
+    @sent_count == before.sent_count + 1
+      and @in_flight.get(@sent_count) is some(message)
+      and message.sender == node
+      and identical(message.whole, state_at(before, node))
+  } else {
+    @sent_count == before.sent_count
+  }
+
+  // R9: a message stays as it was sent, whatever happens later, until it's dropped for good.
+  claim every number in 1..=before.sent_count {
+    if event == :drop(number) {
+      not @in_flight.has(number)
+    } else {
+      identical(@in_flight.get(number), before.in_flight.get(number))
+    }
+  }
+
+  // R9 and R10: a message that gets through is merged whole, or else is refused by R7.
+  claim if event is :recv(number)
+      and before.in_flight.get(number) is some(message)
+      and arrives(before, number) {
+    node = peer_of(message.sender)
+    ours = before.host(node).mailbox
+    (merges_to(state_at(self, node), ours.state, message.whole, ours.max_uid)
+        and announces(result, node, number, ours.state, state_at(self, node)))
+      or (overflows(ours.state, message.whole, ours.max_uid)
+        and identical(self, before)
+        and result == ["{node.label} overflow {number}"])
+  }
+
+  // R10: any other `recv` is refused, for the first of these reasons that fits.
+  claim if event is :recv(number) and not arrives(before, number) {
+    identical(self, before) and match before.in_flight.get(number) {
+      none => result == ["net none {number}"]
+      some(_) if before.is_split => result == ["net cut {number}"]
+      some(message) => result == ["{peer_of(message.sender).label} down"]
+    }
+  }
+
+  // Only the events that are named for it split or heal the network, or stop or start a node.
+  claim @is_split == (event is :split or (before.is_split and event is not :heal))
+  claim every node: Node {
+    @host(node).is_up
+      == (event == :restart(node) or (before.host(node).is_up and event != :crash(node)))
+  }
+
+  // R1 and R11: only a node's own deliveries, expunges and merges change its mailbox, and only
+  // while it's up. So a crash loses nothing.
+  claim every node: Node {
+    may_change(before, event, node) or identical(@host(node).mailbox, before.host(node).mailbox)
+  }
+
   if node_needed_by(event) is some(node) and not @host(node).is_up { return ["{node.label} down"] }
 
   match event {
@@ -106,10 +201,7 @@ fn Cluster.receive(edit self, number: Int) -> List<Text> {
   if not @host(node).is_up { return ["{label} down"] }
 
   changes = @merge(message) catch Overflow {} { return ["{label} overflow {number}"] }
-  var lines: List<Text> = ["{label} merged {number}"]
-  for made in changes.vanished { lines.push("{label} vanish {made.uid} {made.id}") }
-  for made in changes.appeared { lines.push("{label} uid {made.uid} {made.id}") }
-  lines
+  report(node, number, changes)
 }
 
 fn Cluster.merge(edit self, message: Message) -> Changes {
@@ -128,6 +220,15 @@ fn Cluster.drop(edit self, number: Int) -> Text {
 fn Cluster.restart(edit self, node: Node) -> Text {
   was_up = replace(edit @host(node).is_up, true)
   if was_up { "{node.label} up" } else { "{node.label} restarted" }
+}
+
+fn report(node: Node, number: Int, changes: Changes) -> List<Text> {
+  claim spells(result, node, number, changes)
+
+  var lines: List<Text> = ["{node.label} merged {number}"]
+  for made in changes.vanished { lines.push("{node.label} vanish {made.uid} {made.id}") }
+  for made in changes.appeared { lines.push("{node.label} uid {made.uid} {made.id}") }
+  lines
 }
 
 fn describe(node: Node, uid: Uid, found: Resolution) -> Text {
