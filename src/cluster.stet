@@ -3,7 +3,8 @@ import ./changes { Changes, lists_live_only_in }
 import ./events { Event, Node }
 import ./host { Host, Message, holds_version, was_sent_from }
 import ./mailbox { Mailbox, Overflow, merges_to, overflows }
-import ./state { Id, Resolution, State, Uid, meets_r12 }
+import ./promises { growth_keeps_names, keeps_names }
+import ./state { Id, Resolution, State, Uid, grew_into, has_no_gaps, knows, meets_r12 }
 
 pub type Cluster {
   a: Host,
@@ -62,6 +63,8 @@ spec fn spells(lines: [Text], node: Node, number: Int, changes: Changes) -> Bool
 }
 
 pub fn Cluster.new(max_uid: Uid) -> Cluster {
+  claim result.a.mailbox.max_uid == max_uid and result.b.mailbox.max_uid == max_uid
+
   Cluster { a: Host { mailbox: Mailbox.new(max_uid) }, b: Host { mailbox: Mailbox.new(max_uid) } }
 }
 
@@ -122,6 +125,43 @@ pub fn Cluster.handle(edit self, event: Event) -> List<Text> {
   claim every node: Node {
     may_change(before, event, node) or identical(@host(node).mailbox, before.host(node).mailbox)
   }
+
+  // A node forgets nothing. With R12, that gives P5: no UID comes to name other mail, and any that
+  // becomes live is above all that the node had.
+  claim every node: Node { grew_into(state_at(before, node), state_at(self, node)) }
+  claim every node: Node { keeps_names(state_at(before, node), state_at(self, node)) } by {
+    growth_keeps_names(state_at(before, node), state_at(self, node))
+  }
+
+  // P6: by R12, mail that a node knows is live exactly once until it's expunged. That only happens
+  // by an `expunge` of its UID there, or by a message from a node that held it as expunged.
+  claim every node: Node {
+    every id in state_at(self, node).expunged {
+      state_at(before, node).expunged.has(id) or match event {
+        :expunge(at, uid) => at == node and state_at(before, node).resolve(uid) == :live(id)
+        :recv(number) =>
+          before.in_flight.get(number) is some(message) and message.whole.expunged.has(id)
+        else => false
+      }
+    }
+  }
+
+  // New mail is accepted while there's a UID for it, and is then live at the one in the answer.
+  claim if event is :deliver(node, id)
+      and before.host(node).is_up
+      and not knows(state_at(before, node), id)
+      and state_at(before, node).highest < before.host(node).mailbox.max_uid {
+    uid = state_at(before, node).highest + 1
+    result == ["{node.label} uid {uid} {id}"] and state_at(self, node).resolve(uid) == :live(id)
+  }
+
+  claim every node: Node {
+    @host(node).mailbox.max_uid == before.host(node).mailbox.max_uid
+  }
+
+  // A sync could only panic if it were the 2^56th.
+  claim terminates
+  claim never panics except [Cluster.sync]
 
   if node_needed_by(event) is some(node) and not @host(node).is_up { return ["{node.label} down"] }
 
@@ -241,6 +281,9 @@ fn describe(node: Node, uid: Uid, found: Resolution) -> Text {
 }
 
 fn show(node: Node, state: State) -> List<Text> {
+  proved require has_no_gaps(state)
+  claim never panics
+
   var live = List<Text>(), retired = 0, gone = 0
   for uid in 1..=state.highest {
     match state.resolve(uid) {
