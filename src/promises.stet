@@ -1,5 +1,11 @@
-// The promises that compare two moments of a run.
-import ./state { State, Uid, grew_into, has_no_gaps, has_rival, is_claimed }
+// The promises that compare two moments of a run, or two merges.
+import ./homeless { are_homeless_in_order, is_homeless }
+import ./mailbox { is_merge_of, merges_to, overflows }
+import ./state {
+  Claim, Id, State, Uid, grew_into, has_home, has_no_gaps, has_rival, is_claimed, is_settled, knows,
+}
+
+part proofs/promises
 
 // Each event grows a node's state, so any number of events does.
 pub proof fn growth_adds_up(first: State, second: State, third: State) {
@@ -28,5 +34,66 @@ pub proof fn growth_keeps_names(earlier: State, later: State) {
     if later.resolve(uid) is :live(id) { earlier.resolve(uid) == :live(id) }
   } by {
     prove is_claimed(earlier, uid)
+  }
+}
+
+// `larger` has every claim and every expunge of `smaller`.
+pub spec fn includes(larger: State, smaller: State) -> Bool {
+  (every made in smaller.claims { larger.claims.has(made) })
+    and every id in smaller.expunged { larger.expunged.has(id) }
+}
+
+// Two states have only one merge, and it's either allowed or refused. So a claim that a node's
+// state is what a message `merges_to` leaves nothing open.
+pub proof fn merge_has_one_outcome(
+  first: State,
+  second: State,
+  ours: State,
+  theirs: State,
+  max_uid: Uid,
+) {
+  require merges_to(first, ours, theirs, max_uid)
+  claim not overflows(ours, theirs, max_uid)
+  claim if merges_to(second, ours, theirs, max_uid) {
+    includes(first, second) and includes(second, first)
+  }
+
+  prove every left: List<Id> {
+    every right: List<Id> {
+      if are_homeless_in_order(ours, theirs, left) and are_homeless_in_order(ours, theirs, right) {
+        left == right
+      }
+    }
+  } by {
+    order_is_unique(ours, theirs, left, right, left.size)
+    order_is_unique(ours, theirs, right, left, right.size)
+  }
+}
+
+// The heart of P7. If one state includes the other, a merge in either direction isn't refused, and
+// gives the larger. The reply to a fresh sync is such a merge, and so is any older message after
+// it.
+pub proof fn merge_gives_the_larger(merged: State, larger: State, smaller: State, max_uid: Uid) {
+  require includes(larger, smaller), is_settled(larger), larger.highest <= max_uid
+  claim not overflows(larger, smaller, max_uid) and not overflows(smaller, larger, max_uid)
+  claim if merges_to(merged, larger, smaller, max_uid)
+      or merges_to(merged, smaller, larger, max_uid) {
+    includes(merged, larger) and includes(larger, merged)
+  }
+
+  prove smaller.highest <= larger.highest
+  prove every id: Id {
+    not is_homeless(larger, smaller, id) and not is_homeless(smaller, larger, id)
+  } by {
+    inclusion_leaves_a_home(larger, smaller, id)
+  }
+
+  prove every movers: List<Id> {
+    if are_homeless_in_order(larger, smaller, movers)
+        or are_homeless_in_order(smaller, larger, movers) {
+      movers.is_empty()
+    }
+  } by {
+    if movers.size > 0 { prove movers.has(movers[0]) }
   }
 }
