@@ -47,3 +47,51 @@ test "an identifier has up to 64 ASCII letters, digits and marks" {
 test "any bytes are an event, a skipped line or a problem" (line: List<u8>) {
   _ = parse_line(line) catch _ {}
 }
+
+test "of all 256 bytes, just the spec's 65 may be in an identifier" {
+  allowed = "ABCDEFGHIJKLMNOPQRSTUVWXYZabcdefghijklmnopqrstuvwxyz0123456789-._"
+  byte = u8(each(0..256))
+  line = concat(["deliver A x", [byte], "y"])
+  if allowed.bytes.has(byte) {
+    expect parse_line(line) == :deliver(:a, "x{Char(byte)}y")
+  } else {
+    expect parse_line(line) fails :malformed
+  }
+}
+
+test "of all 256 bytes, just the digits may be in a number" {
+  byte = u8(each(0..256))
+  line = concat(["recv 1", [byte], "5"])
+  if '0' <= byte <= '9' {
+    expect parse_line(line) == :recv(105 + 10 * Int(byte - '0'))
+  } else {
+    expect parse_line(line) fails :malformed
+  }
+}
+
+test "every event is refused with a word too few or too many, or with any one of the wrong form" {
+  line = each(
+    "deliver A m",
+    "expunge A 1",
+    "fetch A 1",
+    "show A",
+    "sync A",
+    "recv 1",
+    "drop 1",
+    "split",
+    "heal",
+    "crash A",
+    "restart A",
+  )
+  words = line.words().list()
+  for count in 1..words.size {
+    expect parse_line(words[..count].join(" ")) fails :missing_word
+  }
+
+  expect parse_line("{line} {each("A", "1", "1 1 1")}") fails :malformed
+  for at in 0..words.size {
+    var spoiled = copy words
+    spoiled[at] = "?"
+    expect parse_line(spoiled.join(" ")) fails :malformed
+  }
+}

@@ -1,5 +1,9 @@
 // These tests run the real main on a simulated machine.
+import random
 import server/scenarios { CommandResult, becomes_true, run_command, start_command }
+import ./events { Event }
+import ./model { model_output }
+import ./runs { random_run }
 
 fn with_tool(scene: fn()) { scenarios.run(main, autostart: false, scene) }
 
@@ -79,6 +83,53 @@ test "a retried message keeps its other UID" with scenarios {
     "A uid 1 g; B uid 1 h; B uid 2 g; A sent 1; B merged 1; B vanish 1 h; B uid 3 h; "
       + "B uid 2 g",
   )
+}
+
+fn line_of(event: Event) -> Text {
+  match event {
+    :deliver(node, id) => "deliver {node.label} {id}"
+    :expunge(node, uid) => "expunge {node.label} {uid}"
+    :fetch(node, uid) => "fetch {node.label} {uid}"
+    :show(node) => "show {node.label}"
+    :sync(node) => "sync {node.label}"
+    :recv(number) => "recv {number}"
+    :drop(number) => "drop {number}"
+    :split => "split"
+    :heal => "heal"
+    :crash(node) => "crash {node.label}"
+    :restart(node) => "restart {node.label}"
+  }
+}
+
+// The events as input, with extra spaces, blank lines and comments that aren't UTF-8 among them.
+fn untidy_input(events: [Event], seed: u64) -> List<u8> {
+  var rng = random.new(seed), input = List<u8>()
+  for event in events {
+    margin = " ".repeat(rng.below(3))
+    match rng.below(8) {
+      0 => input.extend("{margin}\n")
+      1 => input.extend(concat([margin, "#heal ", [0xff, 0, '\r'], "\n"]))
+      else => {}
+    }
+
+    spaced = line_of(event).replace(" ", " ".repeat(1 + rng.below(3)))
+    input.extend("{margin}{spaced}{" ".repeat(rng.below(3))}\n")
+  }
+
+  input
+}
+
+test "a random run prints the model's answers, up to a bad line" (seed: u64) with scenarios {
+  run = random_run(seed)
+  input = untidy_input(run.events, seed)
+  arguments = "--max-uid {run.max_uid}"
+  stdout = model_output(run)
+  bad_line = input.count(byte => byte == '\n') + 1
+  with_tool(() => {
+    expect run_command(arguments, input) == CommandResult { stdout }
+    expect run_command(arguments, input: concat([input, "fetch A 0\nheal\n"]))
+      == refusal("line {bad_line}: malformed", stdout)
+  })
 }
 
 test "the input may be empty, or lack its last line feed" with scenarios {

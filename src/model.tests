@@ -2,7 +2,7 @@
 // indexes, and each message is a whole copy.
 import ./cluster { Cluster }
 import ./events { Event, Node }
-import ./runs { random_run }
+import ./runs { Run, random_run }
 
 type Sets { claims: Set<(Int, Text)> = Set(), expunged: Set<Text> = Set() }
 
@@ -157,6 +157,16 @@ fn Model.receive(edit self, k: Int) -> List<Text> {
   }
 
   lines
+}
+
+// All that the program should print for the run.
+pub fn model_output(run: Run) -> Text {
+  var model = Model { max_uid: run.max_uid }, output = ""
+  for event in run.events {
+    for line in model.answer(event) { output.add("{line}\n") }
+  }
+
+  output
 }
 
 // Returns the second word of each answer, which says what kind it is.

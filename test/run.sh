@@ -30,3 +30,15 @@ echo 'missing value' | diff - err
 
 expect_exit 2 "$PROGRAM" --help < in
 echo 'malformed argument' | diff - err
+
+# A folder can be opened as standard input, but not read.
+expect_exit 2 "$PROGRAM" < .
+diff /dev/null out
+grep -q "^can't read the input: " err
+[ "$(wc -l < err)" -eq 1 ]
+
+# Answers that can't be written mustn't look like success.
+if [ -w /dev/full ]; then
+  echo 'split' > in
+  expect_exit 101 sh -c '"$PROGRAM" < in > /dev/full'
+fi
