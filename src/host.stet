@@ -57,6 +57,12 @@ pub fn Host.receive(edit self, message: Message, sender: State) -> Changes {
       and lists_live_only_in(result.appeared, @mailbox.state, not_in: ours)
   }
 
+  // What has been merged stays counted, so it's never read again.
+  claim if succeeds {
+    @merged.claim_count == max(old @merged.claim_count, message.version.claim_count)
+      and @merged.expunged_count == max(old @merged.expunged_count, message.version.expunged_count)
+  }
+
   claim meets_r12(@mailbox.state) and holds_version(@mailbox.state, sender, @merged)
   claim grew_into(ours, @mailbox.state)
   claim @mailbox.max_uid == old @mailbox.max_uid and @is_up == old @is_up

@@ -12,6 +12,17 @@ awk 'BEGIN {
 tail -n 2 out > last
 printf 'B merged 1\nB uid 100000 m100000\n' | diff - last
 
+# Each round expunges too, and receives the first message again. If a merge read what it had merged
+# before, these rounds would take hours.
+awk 'BEGIN {
+  for (i = 1; i <= 100000; i++)
+    print "deliver A m" i "\nexpunge A " i "\nsync A\nrecv " i "\nrecv 1"
+  print "show B"
+}' > in
+timeout 60 "$PROGRAM" < in > out
+tail -n 1 out > last
+echo 'B next 100001 live 0 retired 0 gone 100000' | diff - last
+
 # A long split, in which every UID collides. The merge needs exactly the maximum.
 awk 'BEGIN {
   for (i = 1; i <= 100000; i++) print "deliver A a" i "\ndeliver B b" i
