@@ -73,6 +73,7 @@ proof fn no_double_after_merge(
   if ours.claims.has(second) {
     no_double_in_superset(ours, merged, first, second)
   } else if theirs.claims.has(second) {
+    // The same holds from their side.
     no_double_in_superset(theirs, merged, first, second)
   } else if first.uid <= union_highest {
     // It was homeless, so every UID that it claimed in the union has a rival.

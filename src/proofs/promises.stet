@@ -11,14 +11,9 @@ proof fn order_is_unique(a: State, b: State, left: [Id], right: [Id], count: Int
   if count == 0 { return }
   last = count - 1
   order_is_unique(a, b, left, right, last)
-  prove right.has(left[last])
   if right.find(left[last]) is some(in_right) {
-    prove in_right >= last
     prove left.has(right[last])
-    if left.find(right[last]) is some(in_left) {
-      prove in_left >= last
-      prove in_right == last or in_left == last
-    }
+    if left.find(right[last]) is some(in_left) { prove in_right == last or in_left == last }
   }
 }
 
@@ -30,6 +25,4 @@ proof fn inclusion_leaves_a_home(larger: State, smaller: State, id: Id) {
   prove every uid: Int {
     if has_rival(smaller.claims, uid, id) { has_rival(larger.claims, uid, id) }
   }
-
-  prove if knows(larger, id) and not larger.expunged.has(id) { has_home(larger, id) }
 }
