@@ -155,6 +155,14 @@ pub fn Cluster.handle(edit self, event: Event) -> List<Text> {
     result == ["{node.label} uid {uid} {id}"] and state_at(self, node).resolve(uid) == :live(id)
   }
 
+  // An `expunge` of a live UID takes effect, and says which mail it removed.
+  claim if event is :expunge(node, uid)
+      and before.host(node).is_up
+      and state_at(before, node).resolve(uid) is :live(id) {
+    result == ["{node.label} expunged {uid} {id}"] and state_at(self, node).expunged.has(id)
+  }
+
+  // The maximum stays as it was given.
   claim every node: Node {
     @host(node).mailbox.max_uid == before.host(node).mailbox.max_uid
   }
@@ -202,6 +210,9 @@ table peer_of(node: Node) -> Node {
   :a => :b
   :b => :a
 }
+
+// The claims on `handle` rely on this to say who receives a message.
+claim every node: Node { peer_of(node) != node }
 
 fn Cluster.host(self, node: Node) -> edit Host {
   if node == :a { @a } else { @b }

@@ -1,11 +1,9 @@
 // One node, and the messages that it sends and merges (R9).
 import ./changes { Changes, lists_live_only_in, merge_and_report }
 import ./events { Node }
-import ./homeless {
-  are_homeless_in_order, goes_before, homeless_in_order, is_homeless, has_rival_in_either,
-}
+import ./homeless { are_homeless_in_order, has_rival_in_either, homeless_in_order, is_homeless }
 import ./mailbox { Mailbox, is_merge_of, merge_keeps_r12, merges_to, overflows }
-import ./state { Claim, Id, State, Version, grew_into, meets_r12, knows }
+import ./state { Claim, Id, State, Version, grew_into, knows, meets_r12 }
 
 part proofs/host
 

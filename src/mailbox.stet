@@ -3,8 +3,8 @@ import ./homeless {
   are_homeless_in_order, goes_before, has_rival_in_either, homeless_in_order, is_homeless,
 }
 import ./state {
-  Claim, Id, Resolution, State, Uid, has_home, has_rival, grew_into, highest_possible_uid,
-  home_is_live, is_numbered, is_settled, knows, meets_r12, has_no_gaps, has_no_doubles, is_claimed,
+  Claim, Id, Resolution, State, Uid, grew_into, has_home, has_no_doubles, has_no_gaps, has_rival,
+  highest_possible_uid, home_is_live, is_claimed, is_numbered, is_settled, knows, meets_r12,
 }
 
 part proofs/mailbox

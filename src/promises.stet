@@ -1,9 +1,7 @@
 // The promises that compare two moments of a run, or two merges.
 import ./homeless { are_homeless_in_order, is_homeless }
 import ./mailbox { is_merge_of, merges_to, overflows }
-import ./state {
-  Claim, Id, State, Uid, grew_into, has_home, has_no_gaps, has_rival, is_claimed, is_settled, knows,
-}
+import ./state { Id, State, Uid, grew_into, has_no_gaps, has_rival, is_claimed, is_settled, knows }
 
 part proofs/promises
 
