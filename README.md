@@ -21,25 +21,48 @@ reads just the part that the receiver hasn't merged before. Half a million round
 sync each way, with every message left in flight, take about a second and 300 MB.
 
 ## What's proved
+Of a state and a merge:
 - **P1** (`State.resolve`): a UID is live with a message exactly when that message claims it, no other
   does, and it isn't expunged.
 - **P2** (`Mailbox.merge`): a merge is refused exactly when it needs a UID above the maximum, and then
-  changes nothing. It always ends and never panics, unless memory runs out.
+  changes nothing.
 - **P3** (`Mailbox.merge`, `homeless_in_order`): a merge gives exactly the union, with one more claim
   for each homeless message, on the next UIDs in the order of R6.
 - **P4** (`Mailbox.merge`): after a merge, every message that either side claimed and neither expunged
   has a live UID.
-- In every mailbox, each known message that isn't expunged has a live UID, and no UID is above the
-  maximum. No delivery, expunge or merge makes a claimed UID name other mail, brings one back to life
-  or undoes an expunge.
-- Deliveries and expunges follow R4 and R5. A merge reports as vanished exactly the UIDs that stop
-  being live, and reports as new only live UIDs above all that the node had.
+- A mailbox's deliveries and expunges follow R4 and R5, and it has no UID above the maximum.
+- Two states have only one merge. If one includes the other, that merge is never refused and gives the
+  larger (src/promises.stet).
+
+Of every event, whatever came before it (`Cluster` and `Cluster.handle`, which main calls):
+- **R12**: a node's UIDs have no gaps, and each message that it knows and doesn't hold as expunged is
+  live there at exactly one UID.
+- **R9**: a `recv` is refused or merged just as if the message were a copy of the sender's whole state
+  at the sending, however late or often it comes. A message stays in flight until it's dropped.
+- **R8**: the answer to a merge lists exactly the UIDs that stop being live, and then exactly those that
+  become live, each in ascending order. A refused merge answers `overflow` and changes nothing.
+- **R10**: any other `recv` gets the first of `none`, `cut` and `down` that fits, and changes nothing.
+- **R1 and R11**: only a node's own deliveries, expunges and merges change its mailbox, and only while
+  it's up. A crash or a restart changes no mailbox and no message.
+- **P5, of what a UID resolves to**: it never comes to name other mail or comes back to life, and one
+  that becomes live is above all that the node had.
+- **P6, of what a node holds**: new mail is accepted while the node is up and has a UID left, and is
+  then live at the UID in the answer. A node forgets no mail. Mail only becomes expunged by an `expunge`
+  of its UID there or by a message that holds it as expunged, and then it stays so.
+- Handling an event always ends and never panics, so `show` can't meet a gap. That leaves out running
+  out of memory, and `Cluster.sync`, whose count of messages ends at 2^56.
+
+The proofs begin at an event that has been read, and end at the lines that `handle` returns. Of those
+lines they cover the answers to `recv`, to an accepted delivery and to an expunge of a live UID, apart
+from the spelling of `A` and `B`.
 
 ## What's only tested
-- That a merge is handed the right part of the sender's state, and the rest of the network and of
-  crashes (R9 to R11).
-- That a message is live at only one UID, and that a node's UIDs have no gaps (R12). So is the fact
-  that a merge reports every newly live UID, which rests on that. `show` also checks for gaps as it runs.
-- P5, P6 and P7, over random runs of events (src/promises.tests).
-- Reading arguments and events, and the words of each answer. Random runs are compared with a slow
-  model of the spec that sends whole copies (src/model.tests), and test/large.sh tries large inputs.
+- The other answers, such as those to `fetch` and `show`. Random runs are compared with a slow model of
+  the spec that sends whole copies (src/model.tests), both directly and through main.
+- P5 and P6 as a client sees them in the answers, and P7, over random runs (src/promises.tests). P7's
+  merges are proved, but not that they add up to the whole promise.
+- Reading arguments and lines, printing, and the exit codes.
+- Large inputs, and that a merge takes time only for what's new (test/large.sh). The figures above were
+  measured by hand.
+
+No rule rests on a check at run time.
