@@ -13,7 +13,10 @@ proof fn order_is_unique(a: State, b: State, left: [Id], right: [Id], count: Int
   order_is_unique(a, b, left, right, last)
   if right.find(left[last]) is some(in_right) {
     prove left.has(right[last])
-    if left.find(right[last]) is some(in_left) { prove in_right == last or in_left == last }
+    if left.find(right[last]) is some(in_left) {
+      // Otherwise each of the two would go before the other.
+      prove in_right == last or in_left == last
+    }
   }
 }
 
