@@ -41,4 +41,12 @@ grep -q "^can't read the input: " err
 if [ -w /dev/full ]; then
   echo 'split' > in
   expect_exit 101 sh -c '"$PROGRAM" < in > /dev/full'
+
+  # Nor like a bad line, since that tells the user that every answer before it was printed.
+  printf 'split\nshow\n' > in
+  expect_exit 101 sh -c '"$PROGRAM" < in > /dev/full'
+  [ "$(wc -l < err)" -eq 1 ]
+
+  # The input may never end, so the program can't wait until then to say so.
+  expect_exit 101 sh -c 'yes split 2> /dev/null | timeout 20 "$PROGRAM" > /dev/full'
 fi
