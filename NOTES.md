@@ -19,5 +19,6 @@ None.
 - A comment may hold any bytes, even ones that aren't UTF-8.
 - `--help` and `--max-uid=N` are malformed arguments, like any other.
 - If standard input can't be read, the program prints `can't read the input: …` and exits with 2.
-- If standard output is closed, the program ends with 141. If output is lost otherwise, it ends with 101.
+- If the output goes to a pipe and its reader leaves, the program ends with 141. If output is lost
+  otherwise, it stops, prints `can't write the output: …` and exits with 101, even if a later line is bad.
 - Syncs are still numbered past 4294967295, though `recv` and `drop` can't name those messages.

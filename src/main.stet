@@ -3,15 +3,13 @@
 // Reads events from standard input, one a line, and answers each on standard output.
 import io
 import ./cluster { Cluster }
-import ./events { Problem, parse_line, parse_number }
+import ./events { parse_line, parse_number }
 import ./state { Uid, highest_possible_uid }
 
 table BadArguments | message: Str {
   missing_value    | "missing value"
   malformed        | "malformed argument"
 }
-
-type BadLine { number: Int, problem: Problem }
 
 fn read_max_uid() -> Uid {
   match Env.args() {
@@ -22,30 +20,31 @@ fn read_max_uid() -> Uid {
   }
 }
 
-fn answer_events(max_uid: Uid) {
+// Returns why it stopped before the end of the input, if it did. It only fails if `write` does.
+fn answer_events(max_uid: Uid, write: fn([u8]) fails io.Error) -> Text? {
   var cluster = Cluster.new(max_uid), input = io.stdin(), number = 0
-
-  // `read_line` would drop a carriage return or a byte-order mark, and both are malformed.
-  while input.read_until('\n') is some(line) {
+  loop {
+    // `read_line` would drop a carriage return or a byte-order mark, and both are malformed.
+    line = input.read_until('\n') catch reason { return "can't read the input: {reason}" }
     number += 1
-    event = parse_line(line) catch problem { fail BadLine { number, problem } }
-    for answer in cluster.handle(event else continue) { Console.print(answer) }
+    event = parse_line(try line) catch problem { return "line {number}: {problem.message}" }
+    for answer in cluster.handle(event else continue) { write("{answer}\n") }
   }
 }
 
-fn stop(message: Str) -> u8 {
+fn stop(code: u8, message: Str) -> u8 {
   io.print_error(message)
-  2
+  code
 }
 
 fn main() -> u8 {
-  max_uid = read_max_uid() catch bad { return stop(bad.message) }
-  answer_events(max_uid) catch failure {
-    return match failure {
-      BadLine(bad) => stop("line {bad.number}: {bad.problem.message}")
-      io.Error(reason) => stop("can't read the input: {reason}")
-    }
+  max_uid = read_max_uid() catch bad { return stop(2, bad.message) }
+
+  // Lost answers come first, since exit code 2 says that the earlier ones were printed.
+  var complaint: Text? = none
+  io.with_stdout(write => { complaint = answer_events(max_uid, write) }) catch reason {
+    return stop(101, "can't write the output: {reason}")
   }
 
-  0
+  if complaint is some(message) { stop(2, message) } else { 0 }
 }
