@@ -23,6 +23,12 @@ timeout 60 "$PROGRAM" < in > out
 tail -n 1 out > last
 echo 'B next 100001 live 0 retired 0 gone 100000' | diff - last
 
+# A client looks at the mailbox whenever mail comes, and then removes it.
+awk 'BEGIN { for (i = 1; i <= 200000; i++) print "deliver A m" i "\nshow A\nexpunge A " i }' > in
+timeout 60 "$PROGRAM" < in > out
+tail -n 3 out | head -n 2 > last
+printf 'A next 200001 live 1 retired 0 gone 199999\nA live 200000 m200000\n' | diff - last
+
 # A long split, in which every UID collides. The merge needs exactly the maximum.
 awk 'BEGIN {
   for (i = 1; i <= 100000; i++) print "deliver A a" i "\ndeliver B b" i
