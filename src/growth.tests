@@ -1,0 +1,65 @@
+// However the nodes are used, the work has to keep in step with the lines that are read and
+// printed. In a test, CPU time is a count of calls and loop passes, so it's the same on every
+// machine.
+import tasks
+import ./cluster { Cluster }
+import ./events { Event, Node }
+import ./state { Uid, highest_possible_uid }
+
+// A run whose work is in step with its lines needs less than half of the limit.
+const lines_per_spell = 30_000
+const cpu_per_spell = 75ms
+
+// What one node does in each round. Mail that it reads is delivered and then expunged.
+data Habits { keeps_mail: Bool, reads_mail: Bool, sends: Bool }
+
+fn each_habits() -> Habits {
+  Habits { keeps_mail: each(false, true), reads_mail: each(false, true), sends: each(false, true) }
+}
+
+type Driver { cluster: Cluster, delivered: Int = 0, lines: Int = 0 }
+
+// Returns the number in the answer, if it has one, which is a UID or a message's.
+fn Driver.handle(edit self, event: Event) -> Uid? {
+  answer = @cluster.handle(event)
+  @lines += 1 + answer.size
+  Uid.of(try answer[0].words().get(2)?.to_int())
+}
+
+fn Driver.deliver(edit self, node: Node) -> Uid? {
+  @delivered += 1
+  @handle(:deliver(node, "m{@delivered}"))
+}
+
+fn Driver.send(edit self, node: Node) {
+  number = @handle(:sync(node)) else panic("the node is up")
+  _ = @handle(:recv(number))
+}
+
+fn Driver.act(edit self, node: Node, habits: Habits) {
+  if habits.keeps_mail { _ = @deliver(node) }
+  if habits.reads_mail and @deliver(node) is some(uid) { _ = @handle(:expunge(node, uid)) }
+  if habits.sends { @send(node) }
+}
+
+// The nodes keep to their habits for many rounds, and a client asks something after each.
+fn Driver.run_spell(edit self, a: Habits, b: Habits, asking: Event) {
+  end = @lines + lines_per_spell
+  while @lines < end {
+    @act(:a, a)
+    @act(:b, b)
+    _ = @handle(asking)
+  }
+}
+
+fn cpu_for(spells: Int) -> tasks.Limits { tasks.Limits { cpu: :total(cpu_per_spell * spells) } }
+
+test "a mailbox can be shown after every round, whatever it has been through" {
+  set_time_limit(120s)
+  a = each_habits()
+  b = each_habits()
+  expect tasks.isolated(limits: cpu_for(spells: 1), () => {
+    var driver = Driver { cluster: Cluster.new(highest_possible_uid) }
+    driver.run_spell(a, b, asking: :show(:a))
+  }) succeeds
+}
