@@ -295,19 +295,15 @@ fn show(node: Node, state: State) -> List<Text> {
   proved require has_no_gaps(state)
   claim never panics
 
-  var live = List<Text>(), retired = 0, gone = 0
-  for uid in 1..=state.highest {
-    match state.resolve(uid) {
-      :unclaimed => panic("a node's claims cover every UID up to its highest (R12)")
-      :retired => retired += 1
-      :gone => gone += 1
-      :live(id) => live.push("{node.label} live {uid} {id}")
-    }
-  }
+  live = state.all_live()
+  retired = state.retired_count
 
-  live.insert(
-    0,
+  // With no gaps, every other UID up to the highest is gone.
+  gone = state.highest - live.size - retired
+  var lines: List<Text> = [
     "{node.label} next {state.highest + 1} live {live.size} retired {retired} gone {gone}",
-  )
-  live
+  ]
+
+  for made in live { lines.push("{node.label} live {made.uid} {made.id}") }
+  lines
 }

@@ -21,13 +21,15 @@ type Claimants = one(Id) | several
 // Of the UIDs that one identifier claims, the highest, and those that no other identifier claims.
 type Holdings { highest: Uid, uncontested: List<Uid> = [] }
 
-// Both sets only grow. The other fields are indexes of the claims.
+// Both sets only grow. The other fields are indexes of them.
 pub type State {
   pub readonly claims: Set<Claim> = Set(),
   pub readonly expunged: Set<Id> = Set(),
   pub readonly highest: UidOrZero = 0,
   claimants: Map<Uid, Claimants> = Map(),
   holdings: Map<Id, Holdings> = Map(),
+  live_uids: Set<Uid> = Set(),
+  pub readonly retired_count: Size = 0,
 }
   // `highest` is the highest UID that's claimed, or 0 if none is.
   claim every made in @claims { made.uid <= @highest }
@@ -55,6 +57,11 @@ pub type State {
       @holdings.get(id) is some(held) and held.uncontested.has(uid)
     }
   }
+  // So do `live_uids` and `retired_count`.
+  claim every uid: Uid {
+    @live_uids.has(uid) == (@claimants.get(uid) is some(:one(id)) and not @expunged.has(id))
+  }
+  claim @retired_count == @claimants.values().count(found => found is :several)
   // Both sets only grow, at their ends, which is what lets a Version stand for an earlier state.
   claim every method { grew_into(old self, self) }
 
@@ -185,7 +192,27 @@ pub fn State.resolve(self, uid: Uid) -> Resolution {
   }
 }
 
-// The live UIDs above `floor`, ascending, each with the identifier that it names.
+// The live UIDs, ascending, each with the identifier that it names. It doesn't visit the others.
+pub fn State.all_live(self) -> List<Claim> {
+  claim every made: Claim { result.has(made) == (@resolve(made.uid) == :live(made.id)) }
+  claim is_ascending(result)
+
+  uids = @live_uids.keys().sorted()
+  var live = List<Claim>()
+  for at, uid in uids {
+    invariant live.size == at
+    invariant every i in 0..at {
+      live[i].uid == uids[i] and @resolve(uids[i]) == :live(live[i].id)
+    }
+
+    :live(id) = @resolve(uid) else panic("`live_uids` has only live UIDs")
+    live.push(Claim { uid, id })
+  }
+
+  live
+}
+
+// The same for those above `floor`. It visits every UID above that, and none below.
 pub fn State.live_above(self, floor: UidOrZero) -> List<Claim> {
   claim every made: Claim {
     result.has(made) == (made.uid > floor and @resolve(made.uid) == :live(made.id))
@@ -276,10 +303,13 @@ pub fn State.add_claim(edit self, made: Claim) {
     none => {
       held.uncontested.push(made.uid)
       @claimants[made.uid] = :one(made.id)
+      if not @expunged.has(made.id) { @live_uids.add(made.uid) }
     }
     some(:one(rival)) => {
       @holdings[rival].uncontested.retain(uid => uid != made.uid)
       @claimants[made.uid] = :several
+      @live_uids.swap_remove(made.uid)
+      @retired_count += 1
     }
     some(:several) => {}
   }
@@ -290,9 +320,18 @@ pub fn State.add_expunged(edit self, id: Id) {
     @expunged.has(other) == ((old @expunged).has(other) or other == id)
   }
 
-  claim identical(self, State { ..old self, expunged: @expunged })
+  claim identical(self, State { ..old self, expunged: @expunged, live_uids: @live_uids })
 
-  @expunged.add(id)
+  if not @expunged.add(id) { return }
+  held = @holdings.get(id) else return
+  for at, uid in held.uncontested {
+    invariant every other: Uid {
+      @live_uids.has(other)
+        == ((old @live_uids).has(other) and not held.uncontested[..at].has(other))
+    }
+
+    @live_uids.swap_remove(uid)
+  }
 }
 
 // Makes this the union of both states.

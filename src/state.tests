@@ -9,6 +9,13 @@ test "a UID resolves by the first condition that fits" {
   expect state.highest == 3
 }
 
+test "the live UIDs are listed in order, whenever their claims and expunges came" {
+  var state = state_of([(5, "e"), (2, "b"), (1, "a"), (3, "c"), (6, "b")], expunged: ["b", "d"])
+  state.add_all(state_of([(4, "d"), (3, "x"), (3, "y"), (2, "z")]))
+  expect state.all_live() == [Claim { uid: 1, id: "a" }, Claim { uid: 5, id: "e" }]
+  expect state.retired_count == 2
+}
+
 test "a repeated claim is no collision, but one that differs in case is" {
   expect state_of([(1, "a"), (1, "a")]).resolve(1) == :live("a")
   expect state_of([(1, "a"), (1, "A")]).resolve(1) == :retired
