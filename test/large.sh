@@ -29,6 +29,17 @@ timeout 60 "$PROGRAM" < in > out
 tail -n 3 out | head -n 2 > last
 printf 'A next 200001 live 1 retired 0 gone 199999\nA live 200000 m200000\n' | diff - last
 
+# Only A's syncs arrive for a long time, so B's one message moves in each. Then syncs go both ways
+# again, and it collides once more.
+awk 'BEGIN {
+  print "deliver B kept"
+  for (i = 1; i <= 200000; i++) print "deliver A m" i "\nexpunge A " i "\nsync A\nrecv " i
+  print "deliver A last\nsync B\nrecv 200001\nsync A\nrecv 200002"
+}' > in
+timeout 60 "$PROGRAM" < in > out
+tail -n 4 out > last
+printf 'B merged 200002\nB vanish 200001 kept\nB uid 200002 kept\nB uid 200003 last\n' | diff - last
+
 # A long split, in which every UID collides. The merge needs exactly the maximum.
 awk 'BEGIN {
   for (i = 1; i <= 100000; i++) print "deliver A a" i "\ndeliver B b" i
