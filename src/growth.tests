@@ -63,3 +63,19 @@ test "a mailbox can be shown after every round, whatever it has been through" {
     driver.run_spell(a, b, asking: :show(:a))
   }) succeeds
 }
+
+test "the nodes can catch up after a long spell, and again after swapping habits" {
+  set_time_limit(120s)
+  first = each_habits()
+  second = each_habits()
+  expect tasks.isolated(limits: cpu_for(spells: 2), () => {
+    var driver = Driver { cluster: Cluster.new(highest_possible_uid) }
+    _ = driver.deliver(:b)
+    driver.run_spell(first, second, asking: :fetch(:a, 1))
+    _ = driver.deliver(:a)
+    driver.send(:b)
+    driver.run_spell(second, first, asking: :fetch(:b, 1))
+    _ = driver.deliver(:b)
+    driver.send(:a)
+  }) succeeds
+}
