@@ -4,7 +4,7 @@
 import tasks
 import ./cluster { Cluster }
 import ./events { Event, Node }
-import ./state { Uid, highest_possible_uid }
+import ./state { Claim, State, Uid, highest_possible_uid }
 
 // A run whose work is in step with its lines needs less than half of the limit.
 const lines_per_spell = 30_000
@@ -77,5 +77,14 @@ test "the nodes can catch up after a long spell, and again after swapping habits
     driver.run_spell(second, first, asking: :fetch(:b, 1))
     _ = driver.deliver(:b)
     driver.send(:a)
+  }) succeeds
+}
+
+// The new part of a message can be like this, since it leaves out rivals that were merged before.
+test "an identifier can have many UIDs to itself, and lose them one by one" {
+  expect tasks.isolated(limits: cpu_for(spells: 1), () => {
+    var state = State.new()
+    for uid in 1..=10_000 { state.add_claim(Claim { uid, id: "moved" }) }
+    for uid in 1..=10_000 { state.add_claim(Claim { uid, id: "m{uid}" }) }
   }) succeeds
 }

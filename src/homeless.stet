@@ -39,26 +39,29 @@ pub fn homeless_in_order(ours: State, theirs: State) -> List<Id> {
     every i in 0..j { goes_before(ours, theirs, result[i], result[j]) }
   }
 
-  // One of ours can only lose its UID to one of their claims.
-  var homeless = Set<Id>()
+  // One of ours can only lose its UID to one of their claims. An identifier may have many claims,
+  // and checking it can read them all, so each is checked just once.
+  var suspects = Set<Id>()
   for made in theirs.claims {
-    invariant every id in homeless { is_homeless(ours, theirs, id) }
+    invariant every id in suspects { knows(ours, id) or knows(theirs, id) }
     invariant every done in theirs.claims {
-      if not _rest.has(done) and is_homeless(ours, theirs, done.id) { homeless.has(done.id) }
+      if not _rest.has(done) { suspects.has(done.id) }
     }
 
     invariant every done in theirs.claims {
-      if not _rest.has(done)
-          and ours.resolve(done.uid) is :live(id)
-          and is_homeless(ours, theirs, id) {
-        homeless.has(id)
-      }
+      if not _rest.has(done) and ours.resolve(done.uid) is :live(id) { suspects.has(id) }
     }
 
-    if needs_new_uid(ours, theirs, made.id) { homeless.add(made.id) }
-    if ours.resolve(made.uid) is :live(id) and needs_new_uid(ours, theirs, id) { homeless.add(id) }
+    suspects.add(made.id)
+    if ours.resolve(made.uid) is :live(id) { suspects.add(id) }
   }
 
+  prove every id: Id {
+    if is_homeless(ours, theirs, id) { suspects.has(id) }
+  }
+
+  homeless = suspects.filter(id => needs_new_uid(ours, theirs, id))
+  prove every id: Id { homeless.has(id) == is_homeless(ours, theirs, id) }
   homeless.keys().sorted_by(id => (max(ours.highest_of(id), theirs.highest_of(id)), id[..]))
 }
 

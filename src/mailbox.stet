@@ -106,6 +106,10 @@ pub fn Mailbox.deliver(edit self, id: Id) -> Delivery {
     }
   }
 
+  prove if meets_r12(old @state) { meets_r12(@state) } by {
+    delivery_keeps_r12(old @state, @state, Claim { uid, id })
+  }
+
   :accepted(uid)
 }
 

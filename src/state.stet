@@ -19,7 +19,7 @@ pub data Version { claim_count: Size = 0, expunged_count: Size = 0 }
 type Claimants = one(Id) | several
 
 // Of the UIDs that one identifier claims, the highest, and those that no other identifier claims.
-type Holdings { highest: Uid, uncontested: List<Uid> = [] }
+type Holdings { highest: Uid, uncontested: Set<Uid> = Set() }
 
 // Both sets only grow. The other fields are indexes of them.
 pub type State {
@@ -255,11 +255,11 @@ pub fn State.highest_of(self, id: Id) -> UidOrZero {
 }
 
 // The UIDs that this identifier claims and no other does.
-pub fn State.uncontested_uids(self, id: Id) -> [Uid] {
+pub fn State.uncontested_uids(self, id: Id) -> List<Uid> {
   claim every uid: Uid { result.has(uid) == is_sole_claimant(@claims, uid, id) }
 
   held = @holdings.get(id) else return []
-  held.uncontested
+  held.uncontested.keys()
 }
 
 pub fn State.version(self) -> Version {
@@ -301,12 +301,12 @@ pub fn State.add_claim(edit self, made: Claim) {
 
   match @claimants.get(made.uid) {
     none => {
-      held.uncontested.push(made.uid)
+      held.uncontested.add(made.uid)
       @claimants[made.uid] = :one(made.id)
       if not @expunged.has(made.id) { @live_uids.add(made.uid) }
     }
     some(:one(rival)) => {
-      @holdings[rival].uncontested.retain(uid => uid != made.uid)
+      @holdings[rival].uncontested.swap_remove(made.uid)
       @claimants[made.uid] = :several
       @live_uids.swap_remove(made.uid)
       @retired_count += 1
@@ -324,10 +324,10 @@ pub fn State.add_expunged(edit self, id: Id) {
 
   if not @expunged.add(id) { return }
   held = @holdings.get(id) else return
-  for at, uid in held.uncontested {
+  for at, uid in held.uncontested.keys() {
     invariant every other: Uid {
       @live_uids.has(other)
-        == ((old @live_uids).has(other) and not held.uncontested[..at].has(other))
+        == ((old @live_uids).has(other) and not held.uncontested.keys()[..at].has(other))
     }
 
     @live_uids.swap_remove(uid)

@@ -1,5 +1,20 @@
-// The lemmas behind a merge's claims.
+// The lemmas behind the claims on a delivery and a merge.
 part of mailbox
+
+proof fn delivery_keeps_r12(before: State, after: State, added: Claim) {
+  require meets_r12(before), is_settled(after)
+  require not knows(before, added.id), added.uid == before.highest + 1, after.highest == added.uid
+  require every made: Claim {
+    after.claims.has(made) == (before.claims.has(made) or made == added)
+  }
+
+  require identical(after.expunged, before.expunged)
+  claim meets_r12(after)
+
+  prove every made in before.claims { after.claims.has(made) }
+  prove has_no_gaps(after)
+  prove has_no_doubles(after)
+}
 
 pub proof fn merge_keeps_r12(merged: State, ours: State, theirs: State, movers: [Id]) {
   require meets_r12(ours), meets_r12(theirs)
