@@ -58,6 +58,16 @@ done
 "$PROGRAM" --max-uid 299999 < in > out
 grep -qx 'B overflow 1' out
 
+# With one UID too few, the same nodes go on syncing, and each message is refused.
+awk 'BEGIN {
+  for (i = 1; i <= 100000; i++) print "deliver A a" i "\ndeliver B b" i
+  for (i = 1; i <= 10000; i++) print "sync A\nrecv " i
+  print "expunge B 1\nrecv 1"
+}' > in
+timeout 60 "$PROGRAM" --max-uid 299999 < in > out
+[ "$(grep -c '^B overflow ' out)" -eq 10000 ]
+grep -qx 'B merged 1' out
+
 # A line may be any length.
 { printf 'show'; head -c 20000000 /dev/zero | tr '\0' ' '; printf 'A'; } > in
 "$PROGRAM" < in > out
