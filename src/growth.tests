@@ -88,3 +88,20 @@ test "an identifier can have many UIDs to itself, and lose them one by one" {
     for uid in 1..=10_000 { state.add_claim(Claim { uid, id: "m{uid}" }) }
   }) succeeds
 }
+
+test "the nodes can go on as usual after a split that left too few UIDs" {
+  set_time_limit(120s)
+  a = each_habits()
+  b = each_habits()
+  expect tasks.isolated(limits: cpu_for(spells: 1), () => {
+    // Every UID collides, so a merge needs 3,000.
+    var driver = Driver { cluster: Cluster.new(2_999) }
+    for _ in 0..1_000 {
+      _ = driver.deliver(:a)
+      _ = driver.deliver(:b)
+    }
+
+    driver.send(:a)
+    driver.run_spell(a, b, asking: :recv(1))
+  }) succeeds
+}
