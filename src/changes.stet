@@ -1,6 +1,6 @@
 // What a merge changes for a node's clients (R8).
 import ./homeless { homeless_in_order }
-import ./mailbox { Mailbox, is_merge_of }
+import ./mailbox { Mailbox, Overflow, is_merge_of }
 import ./state { Claim, State, grew_into, has_no_gaps, has_rival, is_ascending }
 
 pub data Changes { vanished: List<Claim>, appeared: List<Claim> }
@@ -21,6 +21,10 @@ pub fn merge_and_report(edit mailbox: Mailbox, theirs: State) -> Changes {
   // merge's change (P3) and no other.
   claim succeeds == (max(ours.highest, theirs.highest) + movers.size <= old mailbox.max_uid)
   claim if fails { identical(mailbox, old mailbox) }
+  claim if fails Overflow { shortfall } {
+    shortfall == max(ours.highest, theirs.highest) + movers.size - mailbox.max_uid
+  }
+
   claim if succeeds { is_merge_of(mailbox.state, ours, theirs, movers) }
   claim mailbox.max_uid == old mailbox.max_uid and grew_into(ours, mailbox.state)
 

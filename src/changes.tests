@@ -30,6 +30,6 @@ test "a refused merge reports nothing and changes nothing" {
   before = copy mailbox
   expect merge_and_report(edit mailbox, state_of([(1, "x"), (2, "b")], expunged: [
     "b",
-  ])) fails Overflow {}
+  ])) fails Overflow { shortfall: 1 }
   expect mailbox == before
 }

@@ -2,8 +2,9 @@
 import ./changes { Changes, lists_live_only_in }
 import ./events { Event, Node }
 import ./host { Host, Message, holds_version, was_sent_from }
-import ./mailbox { Mailbox, Overflow, merges_to, overflows }
+import ./mailbox { Mailbox, merges_to, overflows }
 import ./promises { growth_keeps_names, keeps_names }
+import ./refusals { are_true_of }
 import ./state { Id, Resolution, State, Uid, grew_into, has_no_gaps, knows, meets_r12 }
 
 pub type Cluster {
@@ -18,6 +19,9 @@ pub type Cluster {
   // Each node has all that it counts as merged.
   claim holds_version(@a.mailbox.state, @b.mailbox.state, @a.merged)
   claim holds_version(@b.mailbox.state, @a.mailbox.state, @b.merged)
+  // Each refusal that a node remembers was of earlier states of the two nodes.
+  claim are_true_of(@a.refusals, @a.mailbox, @b.mailbox.state)
+  claim are_true_of(@b.refusals, @b.mailbox, @a.mailbox.state)
   // Each message's version still stands for the state that was sent.
   claim every _, message in @in_flight {
     was_sent_from(message, if message.sender == :a { @a.mailbox.state } else { @b.mailbox.state })
@@ -100,7 +104,7 @@ pub fn Cluster.handle(edit self, event: Event) -> List<Text> {
     (merges_to(state_at(self, node), ours.state, message.whole, ours.max_uid)
         and announces(result, node, number, ours.state, state_at(self, node)))
       or (overflows(ours.state, message.whole, ours.max_uid)
-        and identical(self, before)
+        and identical(@host(node).mailbox, ours)
         and result == ["{node.label} overflow {number}"])
   }
 
@@ -251,11 +255,11 @@ fn Cluster.receive(edit self, number: Int) -> List<Text> {
   label = node.label
   if not @host(node).is_up { return ["{label} down"] }
 
-  changes = @merge(message) catch Overflow {} { return ["{label} overflow {number}"] }
+  changes = @merge(message) else return ["{label} overflow {number}"]
   report(node, number, changes)
 }
 
-fn Cluster.merge(edit self, message: Message) -> Changes {
+fn Cluster.merge(edit self, message: Message) -> Changes? {
   proved require was_sent_from(message, @host(message.sender).mailbox.state)
 
   match message.sender {

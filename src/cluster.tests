@@ -93,6 +93,25 @@ test "a refused message isn't counted as merged, so an older one still brings it
   )
 }
 
+test "a merge that was two UIDs short goes through after an expunge on each side" {
+  expect_answers(
+    steps: [
+      ("deliver A m", "A uid 1 m"),
+      ("deliver B n", "B uid 1 n"),
+      ("sync A", "A sent 1"),
+      ("recv 1", "B overflow 1"),
+      ("expunge A 1", "A expunged 1 m"),
+      ("sync A", "A sent 2"),
+      ("recv 2", "B overflow 2"),
+      ("expunge B 1", "B expunged 1 n"),
+      ("recv 1", "B overflow 1"),
+      ("recv 2", "B merged 2"),
+      ("recv 1", "B merged 1"),
+    ],
+    max_uid: 1,
+  )
+}
+
 test "syncs are still numbered past the highest number that recv can name" {
   var cluster = Cluster { ..Cluster.new(9), sent_count: 4_294_967_294 }
   expect cluster.handle(:sync(:a)) == ["A sent 4294967295"]

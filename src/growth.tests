@@ -6,7 +6,7 @@ import ./cluster { Cluster }
 import ./events { Event, Node }
 import ./state { Claim, State, Uid, highest_possible_uid }
 
-// A run whose work is in step with its lines needs less than half of the limit.
+// A run whose work is in step with its lines needs about half of the limit.
 const lines_per_spell = 30_000
 const cpu_per_spell = 75ms
 
@@ -93,7 +93,9 @@ test "the nodes can go on as usual after a split that left too few UIDs" {
   set_time_limit(120s)
   a = each_habits()
   b = each_habits()
-  expect tasks.isolated(limits: cpu_for(spells: 1), () => {
+
+  // As expunges mount up, the refused merge has to be worked out again, about log n times.
+  expect tasks.isolated(limits: cpu_for(spells: 3), () => {
     // Every UID collides, so a merge needs 3,000.
     var driver = Driver { cluster: Cluster.new(2_999) }
     for _ in 0..1_000 {

@@ -2,16 +2,18 @@
 import ./changes { Changes, lists_live_only_in, merge_and_report }
 import ./events { Node }
 import ./homeless { are_homeless_in_order, has_rival_in_either, homeless_in_order, is_homeless }
-import ./mailbox { Mailbox, is_merge_of, merge_keeps_r12, merges_to, overflows }
+import ./mailbox { Mailbox, Overflow, is_merge_of, merge_keeps_r12, merges_to, overflows }
+import ./refusals { Refusal, Refusals, are_true_of, ruled_out_overflows }
 import ./state { Claim, Id, State, Version, grew_into, knows, meets_r12 }
 
 part proofs/host
 
 // The mailbox and `merged` are the node's durable record. Each change is made to them whole, before
-// the answer, and the node keeps nothing else that a crash could lose (R11).
+// the answer (R11). `refusals` only saves time.
 pub data Host {
   mailbox: Mailbox,
   merged: Version = Version {},  // the latest of the other node's versions that it has merged
+  refusals: Refusals = Refusals {},
   is_up: Bool = true,
 }
 
@@ -35,35 +37,43 @@ pub spec fn holds_version(holder: State, state: State, version: Version) -> Bool
     and every at in 0..version.expunged_count { holder.expunged.has(state.expunged.keys()[at]) }
 }
 
-// Merges a message, by reading from the sender's present state the part that's new here.
-pub fn Host.receive(edit self, message: Message, sender: State) -> Changes {
+// Merges a message, by reading from the sender's present state the part that's new here. Returns
+// none if R7 refuses it.
+pub fn Host.receive(edit self, message: Message, sender: State) -> Changes? {
   proved require meets_r12(@mailbox.state), was_sent_from(message, sender)
   proved require holds_version(@mailbox.state, sender, @merged)
+  proved require are_true_of(@refusals, @mailbox, sender)
   spec ours = old @mailbox.state
 
   // R9: the refusal, the new state and the report are those of a merge with the whole copy.
-  claim if fails {
-    overflows(ours, message.whole, @mailbox.max_uid) and identical(self, old self)
+  claim if result is none {
+    overflows(ours, message.whole, @mailbox.max_uid)
+      and identical(self, Host { ..old self, refusals: @refusals })
   }
 
-  claim if succeeds {
+  claim if result is not none {
     merges_to(@mailbox.state, ours, message.whole, @mailbox.max_uid)
   }
 
-  claim if succeeds {
-    lists_live_only_in(result.vanished, ours, not_in: @mailbox.state)
-      and lists_live_only_in(result.appeared, @mailbox.state, not_in: ours)
+  claim if result is some(changes) {
+    lists_live_only_in(changes.vanished, ours, not_in: @mailbox.state)
+      and lists_live_only_in(changes.appeared, @mailbox.state, not_in: ours)
   }
 
   // What has been merged stays counted, so it's never read again.
-  claim if succeeds {
+  claim if result is not none {
     @merged.claim_count == max(old @merged.claim_count, message.version.claim_count)
       and @merged.expunged_count == max(old @merged.expunged_count, message.version.expunged_count)
   }
 
   claim meets_r12(@mailbox.state) and holds_version(@mailbox.state, sender, @merged)
-  claim grew_into(ours, @mailbox.state)
+  claim grew_into(ours, @mailbox.state) and are_true_of(@refusals, @mailbox, sender)
   claim @mailbox.max_uid == old @mailbox.max_uid and @is_up == old @is_up
+
+  if @refusals.rule_out(@mailbox.state, message.version) {
+    proof ruled_out_overflows(@refusals, @mailbox, sender, message.whole)
+    return none
+  }
 
   // Leaving out what the receiver merged earlier doesn't change the union, so a merge takes time
   // only for what's new.
@@ -72,7 +82,16 @@ pub fn Host.receive(edit self, message: Message, sender: State) -> Changes {
   proof same_union_has_same_highest(ours, news, message.whole)
   spec movers = homeless_in_order(ours, news)
   proof same_union_has_same_movers(ours, news, message.whole, movers)
-  changes = merge_and_report(edit @mailbox, news)
+  changes = merge_and_report(edit @mailbox, news) catch Overflow { shortfall } {
+    @refusals.add(message.version, Refusal {
+      expunges_needed: @mailbox.state.expunged.size + message.version.expunged_count + shortfall,
+      ours: proof_only(@mailbox.state),
+      theirs: message.whole,
+    })
+
+    return none
+  }
+
   prove is_merge_of(@mailbox.state, ours, message.whole, movers)
   proof merge_keeps_r12(@mailbox.state, ours, message.whole, movers)
   @merged = @merged.later_of(message.version)

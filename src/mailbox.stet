@@ -28,7 +28,9 @@ pub type Mailbox { pub readonly state: State, pub readonly max_uid: Uid }
   }
 
 pub type Delivery = accepted(Uid) | already_live(Uid) | deleted | full
-pub data Overflow {}
+
+// A merge needs this many UIDs above the maximum.
+pub data Overflow { shortfall: Int }
 
 // `merged` is exactly the union, with one more claim for each of `movers` on the next UIDs (R6).
 pub spec fn is_merge_of(merged: State, ours: State, theirs: State, movers: [Id]) -> Bool {
@@ -137,6 +139,7 @@ pub fn Mailbox.merge(edit self, theirs: State) {
   // P2: a merge is refused exactly when it needs a UID above the maximum. It then changes nothing.
   claim succeeds == (union_highest + movers.size <= old @max_uid)
   claim if fails { identical(self, old self) }
+  claim if fails Overflow { shortfall } { shortfall == union_highest + movers.size - @max_uid }
 
   // P3: the expunged are exactly the union's. So are the claims, with one more for each of the
   // homeless, in order, on the UIDs just above the union's highest.
@@ -173,7 +176,8 @@ pub fn Mailbox.merge(edit self, theirs: State) {
   claim never panics
 
   homeless = homeless_in_order(@state, theirs)
-  if max(@state.highest, theirs.highest) + homeless.size > @max_uid { fail Overflow {} }
+  shortfall = max(@state.highest, theirs.highest) + homeless.size - @max_uid
+  if shortfall > 0 { fail Overflow { shortfall } }
   @state.add_all(theirs)
   @state.add_on_next_uids(homeless)
 

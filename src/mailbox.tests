@@ -59,13 +59,16 @@ test "a merge may use the maximum UID, and one that needs more changes nothing" 
   var fits = mailbox_of(["n"], max_uid: 3), too_small = mailbox_of(["n"], max_uid: 2)
   fits.merge(mailbox_of(["m"]).state)
   expect fits.state.resolve(3) == :live("n")
-  expect too_small.merge(mailbox_of(["m"]).state) fails Overflow {}
+  expect too_small.merge(mailbox_of(["m"]).state) fails Overflow { shortfall: 1 }
   expect too_small.state == mailbox_of(["n"]).state
 }
 
 test "a merge doesn't wrap at 32 bits" {
   var ours = mailbox_of(["n"])
-  expect ours.merge(state_of([(1, "m"), (highest_possible_uid - 1, "z")])) fails Overflow {}
+  expect ours.merge(state_of([(1, "m"), (highest_possible_uid - 1, "z")])) fails Overflow {
+    shortfall: 1,
+  }
+
   ours.merge(state_of([(1, "m"), (highest_possible_uid - 2, "z")]))
   expect ours.state.resolve(highest_possible_uid) == :live("n")
   expect ours.deliver("o") == :full
