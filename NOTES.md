@@ -1,14 +1,18 @@
 # Notes
 
 ## Open questions about the spec
-None.
+- May a client move from one node to the other? P5 is per node. Until they merge, `fetch A 1` and
+  `fetch B 1` can name different mail, so a client that moves with its cache would see the wrong message.
+  The program follows the spec. Preventing it would need each node to have UIDs of its own.
+- What should the 4294967296th `sync` answer? `recv` and `drop` can't name its number, so from then on
+  the nodes can't merge. It answers `sent` all the same. The alternative is a refusal, like `full`.
 
 ## Rules that must always hold
-1. A UID that I was told names one message never names another (P1, P5).
+1. A UID that a node told me names one message never names another there (P1, P5).
 2. Mail that a node accepted is never lost. Until someone expunges it, it's there exactly once, after
    any merge, crash or restart (P4, P6, R12).
-3. New mail always appears above every UID that I've seen (P3, P5).
-4. Mail that I expunged never comes back (P3, R4).
+3. New mail always appears above every UID that I've seen at that node (P3, P5).
+4. Mail that I expunged never comes back, at that node or once the other has merged it (P3, R4).
 5. No UID is above the maximum. A merge is refused only if it needs one, and then nothing changes (P2).
 6. Once each node has merged the other's fresh state, they show the same mailbox, and late or
    repeated messages don't disturb it (P7).
@@ -21,4 +25,3 @@ None.
 - If standard input can't be read, the program prints `can't read the input: …` and exits with 2.
 - If the output goes to a pipe and its reader leaves, the program ends with 141. If output is lost
   otherwise, it stops, prints `can't write the output: …` and exits with 101, even if a later line is bad.
-- Syncs are still numbered past 4294967295, though `recv` and `drop` can't name those messages.
