@@ -1,11 +1,7 @@
 # Notes
 
 ## Open questions about the spec
-- May a client move from one node to the other? P5 is per node. Until they merge, `fetch A 1` and
-  `fetch B 1` can name different mail, so a client that moves with its cache would see the wrong message.
-  The program follows the spec. Preventing it would need each node to have UIDs of its own.
-- What should the 4294967296th `sync` answer? `recv` and `drop` can't name its number, so from then on
-  the nodes can't merge. It answers `sent` all the same. The alternative is a refusal, like `full`.
+None.
 
 ## Rules that must always hold
 1. A UID that a node told me names one message never names another there (P1, P5).
@@ -16,6 +12,10 @@
 5. No UID is above the maximum. A merge is refused only if it needs one, and then nothing changes (P2).
 6. Once each node has merged the other's fresh state, they show the same mailbox, and late or
    repeated messages don't disturb it (P7).
+7. A flag that I set stays on my message, wherever it moves, until it's cleared at a node that knew of
+   my setting. A cleared setting never comes back, however late or often a sync arrives (P8).
+8. After the exchange of rule 6, both nodes show the same flags (P9).
+9. Flags never change which mail is live, or at which UID (P10).
 
 ## Other rules that a user would notice
 - Only a line feed ends a line, and only spaces part words. So an event with a tab, a carriage return or

@@ -23,6 +23,12 @@ only for the live mail. A merge that was n UIDs short is refused again at once, 
 more expunges. After that, or for an older message that hasn't been tried, it's worked out afresh,
 which takes about 20 ms for 20,000 collisions.
 
+## Limits
+- A client has to stay with one node, or else drop its cache. Until the nodes merge, `fetch A 1` and
+  `fetch B 1` can name different mail.
+- `recv` and `drop` can't name a number above 4294967295. Later syncs still answer `sent`, but can
+  never be received or dropped, so nothing new passes between the nodes from then on.
+
 ## What's proved
 Of a state and a merge:
 - **P1** (`State.resolve`): a UID is live with a message exactly when that message claims it, no other
