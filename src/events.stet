@@ -10,6 +10,9 @@ pub table Node | label: Str {
   b            | "B"
 }
 
+// In lower case, with any `\` or `$` that it begins with.
+pub type Flag = Text
+
 pub type Event =
   | deliver(Node, Id)
   | expunge(Node, Uid)
