@@ -212,18 +212,33 @@ pub fn State.all_live(self) -> List<Claim> {
   live
 }
 
-// The same for those above `floor`. It visits every UID above that, and none below.
+// The same for those above `floor`.
 pub fn State.live_above(self, floor: UidOrZero) -> List<Claim> {
   claim every made: Claim {
     result.has(made) == (made.uid > floor and @resolve(made.uid) == :live(made.id))
   }
 
-  claim every i in 1..result.size { result[i - 1].uid < result[i].uid }
+  claim is_ascending(result)
+
+  if floor >= @highest { [] } else { @live_between(floor + 1, @highest) }
+}
+
+// The same for those from `low` to `high`. It visits either that range or the live UIDs, whichever
+// is the smaller.
+pub fn State.live_between(self, low: Uid, high: Uid) -> List<Claim> {
+  claim every made: Claim {
+    result.has(made) == (low <= made.uid <= high and @resolve(made.uid) == :live(made.id))
+  }
+
+  claim is_ascending(result)
+
+  end = min(high, @highest) + 1
+  if end - low > @live_uids.size { return @all_live().filter(made => low <= made.uid <= high) }
 
   var live = List<Claim>()
-  for uid in floor + 1..@highest + 1 {
+  for uid in low..end {
     invariant every made: Claim {
-      live.has(made) == (floor < made.uid < uid and @resolve(made.uid) == :live(made.id))
+      live.has(made) == (low <= made.uid < uid and @resolve(made.uid) == :live(made.id))
     }
 
     if @resolve(uid) is :live(id) { live.push(Claim { uid, id }) }

@@ -16,6 +16,17 @@ test "the live UIDs are listed in order, whenever their claims and expunges came
   expect state.retired_count == 2
 }
 
+test "a range has just the live UIDs in it, whether it's narrow or wide" {
+  state = state_of(
+    [(7, "g"), (1, "a"), (2, "b"), (3, "c"), (3, "x"), (4, "d"), (5, "e")],
+    expunged: ["e"],
+  )
+  low = each(1, 2, 3, 4, 5, 7, 8, highest_possible_uid)
+  high = each(1, 2, 3, 4, 6, 7, 8, highest_possible_uid)
+  expect state.live_between(low, high).map(made => Int(made.uid))
+    == [1, 2, 4, 7].filter(uid => low <= uid <= high)
+}
+
 test "a repeated claim is no collision, but one that differs in case is" {
   expect state_of([(1, "a"), (1, "a")]).resolve(1) == :live("a")
   expect state_of([(1, "a"), (1, "A")]).resolve(1) == :retired
