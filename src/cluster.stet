@@ -1,11 +1,12 @@
 // The two nodes and the network between them, and the answer to each event.
 import ./changes { Changes, lists_live_only_in }
-import ./events { Event, Node }
+import ./events { Event, Flag, Node, Selection }
+import ./flags { Flags }
 import ./host { Host, Message, holds_version, was_sent_from }
 import ./mailbox { Mailbox, merges_to, overflows }
 import ./promises { growth_keeps_names, keeps_names }
 import ./refusals { are_true_of }
-import ./state { Id, Resolution, State, Uid, grew_into, has_no_gaps, knows, meets_r12 }
+import ./state { Claim, Id, Resolution, State, Uid, grew_into, has_no_gaps, knows, meets_r12 }
 
 pub type Cluster {
   a: Host,
@@ -182,6 +183,9 @@ pub fn Cluster.handle(edit self, event: Event) -> List<Text> {
     :expunge(node, uid) => [@expunge(node, uid)]
     :fetch(node, uid) => [describe(node, uid, @host(node).mailbox.state.resolve(uid))]
     :show(node) => show(node, @host(node).mailbox.state)
+    :flag(node, uids, flag) => @flag(node, uids, flag)
+    :unflag(node, uids, flag) => @unflag(node, uids, flag)
+    :flags(node, uids) => @list_flags(node, uids, @selected(node, uids))
     :sync(node) => [@sync(node)]
     :recv(number) => @receive(number)
     :drop(number) => [@drop(number)]
@@ -205,6 +209,7 @@ pub fn Cluster.handle(edit self, event: Event) -> List<Text> {
 fn node_needed_by(event: Event) -> Node? {
   match event {
     :deliver(node, _) | :expunge(node, _) | :fetch(node, _) => node
+    :flag(node, _, _) | :unflag(node, _, _) | :flags(node, _) => node
     :show(node) | :sync(node) | :crash(node) => node
     :recv(_) | :drop(_) | :split | :heal | :restart(_) => none
   }
@@ -234,6 +239,35 @@ fn Cluster.deliver(edit self, node: Node, id: Id) -> Text {
 fn Cluster.expunge(edit self, node: Node, uid: Uid) -> Text {
   found = @host(node).mailbox.expunge(uid)
   if found is :live(id) { "{node.label} expunged {uid} {id}" } else { describe(node, uid, found) }
+}
+
+fn Cluster.flag(edit self, node: Node, uids: Selection, flag: Flag) -> List<Text> {
+  live = @selected(node, uids)
+  for made in live { @host(node).flags.set(made.id, flag, maker: node) }
+  @list_flags(node, uids, live)
+}
+
+fn Cluster.unflag(edit self, node: Node, uids: Selection, flag: Flag) -> List<Text> {
+  live = @selected(node, uids)
+  for made in live { @host(node).flags.clear(made.id, flag) }
+  @list_flags(node, uids, live)
+}
+
+// Those of the UIDs that are live at the node, ascending.
+fn Cluster.selected(self, node: Node, uids: Selection) -> List<Claim> {
+  state = @host(node).mailbox.state
+  match uids {
+    :one(uid) => state.live_between(uid, uid)
+    :range(low, high) => state.live_between(low, high)
+  }
+}
+
+// The answer to `flag`, `unflag` and `flags`, given the selected UIDs that are live.
+fn Cluster.list_flags(self, node: Node, uids: Selection, live: [Claim]) -> List<Text> {
+  host = @host(node)
+  :one(uid) = uids else return list_found(node, live, host.flags)
+  made = live.first() else return [describe(node, uid, host.mailbox.state.resolve(uid))]
+  [flags_line(node, made, host.flags)]
 }
 
 fn Cluster.sync(edit self, node: Node) -> Text {
@@ -310,4 +344,16 @@ fn show(node: Node, state: State) -> List<Text> {
 
   for made in live { lines.push("{node.label} live {made.uid} {made.id}") }
   lines
+}
+
+fn list_found(node: Node, live: [Claim], flags: Flags) -> List<Text> {
+  var lines: List<Text> = ["{node.label} found {live.size}"]
+  for made in live { lines.push(flags_line(node, made, flags)) }
+  lines
+}
+
+fn flags_line(node: Node, made: Claim, flags: Flags) -> Text {
+  var line = "{node.label} flags {made.uid} {made.id}"
+  for flag in flags.of(made.id) { line.add(" {flag}") }
+  line
 }

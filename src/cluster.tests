@@ -57,8 +57,10 @@ test "a node that's down does nothing, and restarts with all that it had" {
     ("restart A", "A up"),
     ("crash A", "A crashed"),
     (each("deliver A n", "expunge A 1", "fetch A 1", "show A", "sync A", "crash A"), "A down"),
+    (each("flag A 1 x", "unflag A 1:2 x", "flags A 1"), "A down"),
     ("sync B", "B sent 1"),
     ("restart A", "A restarted"),
+    ("flags A 1", "A flags 1 m"),
     ("show A", "A next 2 live 1 retired 0 gone 0; A live 1 m"),
   ])
 }
@@ -117,4 +119,21 @@ test "syncs are still numbered past the highest number that recv can name" {
   expect cluster.handle(:sync(:a)) == ["A sent 4294967295"]
   expect cluster.handle(:sync(:b)) == ["B sent 4294967296"]
   expect cluster.handle(:recv(4_294_967_295)) == ["B merged 4294967295"]
+}
+
+test "a UID that isn't live takes no flag, and passes none on" {
+  event = each("flag", "unflag")
+  expect_answers([
+    ("deliver A m", "A uid 1 m"),
+    ("deliver B n", "B uid 1 n"),
+    ("sync B", "B sent 1"),
+    ("recv 1", "A merged 1; A vanish 1 m; A uid 2 m; A uid 3 n"),
+    ("expunge A 3", "A expunged 3 n"),
+    ("{event} A 1 x", "A retired 1"),
+    ("{event} A 3 x", "A gone 3"),
+    ("{event} A 4 x", "A none 4"),
+    ("{event} A 3:9 x", "A found 0"),
+    ("deliver A o", "A uid 4 o"),
+    ("flags A 9:1", "A found 2; A flags 2 m; A flags 4 o"),
+  ])
 }

@@ -1,7 +1,7 @@
 // Reads one line of input as an event.
 import ./state { Id, Uid }
 
-const max_words = 3
+const max_words = 4
 const max_id_size = 64
 const id_characters = ascii_set_where(c => c is 'a'..='z' | 'A'..='Z' | '0'..='9' | '-' | '.' | '_')
 
@@ -13,11 +13,17 @@ pub table Node | label: Str {
 // In lower case, with any `\` or `$` that it begins with.
 pub type Flag = Text
 
+// The UIDs that an event is about. A range has both its ends, and the lower comes first.
+pub type Selection = one(Uid) | range(Uid, Uid)
+
 pub type Event =
   | deliver(Node, Id)
   | expunge(Node, Uid)
   | fetch(Node, Uid)
   | show(Node)
+  | flag(Node, Selection, Flag)
+  | unflag(Node, Selection, Flag)
+  | flags(Node, Selection)
   | sync(Node)
   | recv(Int)
   | drop(Int)
@@ -37,6 +43,9 @@ table Kind | operands: Int {
   expunge  | 2
   fetch    | 2
   show     | 1
+  flag     | 3
+  unflag   | 3
+  flags    | 2
   sync     | 1
   recv     | 1
   drop     | 1
@@ -80,6 +89,11 @@ fn event_of(kind: Kind, words: [[u8]]) -> Event? {
     :expunge => :expunge(try parse_node(words[0]), try parse_number(words[1]))
     :fetch => :fetch(try parse_node(words[0]), try parse_number(words[1]))
     :show => :show(try parse_node(words[0]))
+    :flag =>
+      :flag(try parse_node(words[0]), try parse_selection(words[1]), try parse_flag(words[2]))
+    :unflag =>
+      :unflag(try parse_node(words[0]), try parse_selection(words[1]), try parse_flag(words[2]))
+    :flags => :flags(try parse_node(words[0]), try parse_selection(words[1]))
     :sync => :sync(try parse_node(words[0]))
     :recv => :recv(try parse_number(words[0]))
     :drop => :drop(try parse_number(words[0]))
@@ -93,8 +107,26 @@ fn event_of(kind: Kind, words: [[u8]]) -> Event? {
 fn parse_node(word: [u8]) -> Node? { Node.all.first_where(node => node.label.bytes == word) }
 
 fn parse_id(word: [u8]) -> Id? {
-  if word.size > max_id_size or not word.all(byte => id_characters.has(byte)) { return none }
+  if not is_name(word) { return none }
   copy try word.utf8()
+}
+
+fn parse_flag(word: [u8]) -> Flag? {
+  name = word.strip_prefix("\\") else word.strip_prefix("$") else word
+  if not is_name(name) { return none }
+  (try word.utf8()).lower_ascii()
+}
+
+// The form of an identifier, and of a flag without its `\` or `$`.
+fn is_name(word: [u8]) -> Bool {
+  1 <= word.size <= max_id_size and word.all(byte => id_characters.has(byte))
+}
+
+fn parse_selection(word: [u8]) -> Selection? {
+  (before, after) = word.cut(':')
+  first = try parse_number(before)
+  second = try parse_number(after else return :one(first))
+  :range(min(first, second), max(first, second))
 }
 
 // UIDs and message numbers have the same form and range.

@@ -3,6 +3,9 @@ test "each event is read" {
   expect parse_line("expunge B 1") == :expunge(:b, 1)
   expect parse_line("fetch A 4294967295") == :fetch(:a, 4_294_967_295)
   expect parse_line("show B") == :show(:b)
+  expect parse_line("flag A 1 x") == :flag(:a, :one(1), "x")
+  expect parse_line("unflag B 2:3 x") == :unflag(:b, :range(2, 3), "x")
+  expect parse_line("flags A 4294967295") == :flags(:a, :one(4_294_967_295))
   expect parse_line("sync A") == :sync(:a)
   expect parse_line("recv 10") == :recv(10)
   expect parse_line("drop 4294967295") == :drop(4_294_967_295)
@@ -44,6 +47,38 @@ test "an identifier has up to 64 ASCII letters, digits and marks" {
   expect parse_line(concat(["deliver A a", [0xff]])) fails :malformed
 }
 
+test "a range is two UIDs, in either order" {
+  expect parse_line("flags A {each("9:4294967295", "4294967295:9")}")
+    == :flags(:a, :range(9, 4_294_967_295))
+  expect parse_line("flags A 2:2") == :flags(:a, :range(2, 2))
+  range = each(
+    ":",
+    "1:",
+    ":1",
+    "0:1",
+    "1:0",
+    "1:02",
+    "1:+2",
+    "1::2",
+    "1:2:3",
+    "1:*",
+    "1,2",
+    "1:4294967296",
+  )
+  expect parse_line("flags A {range}") fails :malformed
+}
+
+test "a flag has up to 64 of an identifier's characters after any mark, and loses its case" {
+  mark = each("", `\`, "$")
+  longest = mark + "x".repeat(64)
+  expect parse_line("flag A 1 {mark}aZ09-._") == :flag(:a, :one(1), "{mark}az09-._")
+  expect parse_line("flag A 1 {longest}") == :flag(:a, :one(1), longest)
+  expect parse_line("flag A 1 {longest}x") fails :malformed
+  expect parse_line(
+    "flag A 1 {each(`\`, "$", `\\a`, "$$a", `\$a`, `$\a`, "a$", `a\`, `\*`, "É")}"
+  ) fails :malformed
+}
+
 test "any bytes are an event, a skipped line or a problem" (line: List<u8>) {
   _ = parse_line(line) catch _ {}
 }
@@ -75,6 +110,9 @@ test "every event is refused with a word too few or too many, or with any one of
     "expunge A 1",
     "fetch A 1",
     "show A",
+    "flag A 1 x",
+    "unflag A 1:2 x",
+    "flags A 1",
     "sync A",
     "recv 1",
     "drop 1",

@@ -1,6 +1,7 @@
 // One node, and the messages that it sends and merges (R9).
 import ./changes { Changes, lists_live_only_in, merge_and_report }
 import ./events { Node }
+import ./flags { Flags }
 import ./homeless { are_homeless_in_order, has_rival_in_either, homeless_in_order, is_homeless }
 import ./mailbox { Mailbox, Overflow, is_merge_of, merge_keeps_r12, merges_to, overflows }
 import ./refusals { Refusal, Refusals, are_true_of, ruled_out_overflows }
@@ -8,10 +9,11 @@ import ./state { Claim, Id, State, Version, grew_into, knows, meets_r12 }
 
 part proofs/host
 
-// The mailbox and `merged` are the node's durable record. Each change is made to them whole, before
-// the answer (R11). `refusals` only saves time.
+// The mailbox, the flags and `merged` are the node's durable record. Each change is made to them
+// whole, before the answer (R11). `refusals` only saves time.
 pub data Host {
   mailbox: Mailbox,
+  flags: Flags = Flags.new(),
   merged: Version = Version {},  // the latest of the other node's versions that it has merged
   refusals: Refusals = Refusals {},
   is_up: Bool = true,

@@ -1,7 +1,7 @@
 // These tests run the real main on a simulated machine.
 import random
 import server/scenarios { CommandResult, becomes_true, run_command, start_command }
-import ./events { Event }
+import ./events { Event, Selection }
 import ./model { model_output }
 import ./runs { random_run }
 
@@ -85,12 +85,23 @@ test "a retried message keeps its other UID" with scenarios {
   )
 }
 
+// A range is written backwards and a flag in capitals, since neither should matter.
+fn word_of(uids: Selection) -> Text {
+  match uids {
+    :one(uid) => "{uid}"
+    :range(low, high) => "{high}:{low}"
+  }
+}
+
 fn line_of(event: Event) -> Text {
   match event {
     :deliver(node, id) => "deliver {node.label} {id}"
     :expunge(node, uid) => "expunge {node.label} {uid}"
     :fetch(node, uid) => "fetch {node.label} {uid}"
     :show(node) => "show {node.label}"
+    :flag(node, uids, flag) => "flag {node.label} {word_of(uids)} {flag.upper_ascii()}"
+    :unflag(node, uids, flag) => "unflag {node.label} {word_of(uids)} {flag}"
+    :flags(node, uids) => "flags {node.label} {word_of(uids)}"
     :sync(node) => "sync {node.label}"
     :recv(number) => "recv {number}"
     :drop(number) => "drop {number}"
@@ -148,6 +159,16 @@ test "a bad line ends the run, and every line counts toward its number" with sce
     expect run_command("", input: "split\r\n") == refusal("line 1: malformed")
     expect run_command("", input: concat([[0xef, 0xbb, 0xbf], "split\n"]))
       == refusal("line 1: malformed")
+  })
+}
+
+test "a bad range or flag ends the run, even at a node that's down" with scenarios {
+  with_tool(() => {
+    input = as_lines(`deliver A m; flag A 1:1 \Seen; flag A 0:1 \Seen; flags A 1`)
+    expect run_command("", input)
+      == refusal("line 3: malformed", stdout: as_lines(`A uid 1 m; A found 1; A flags 1 m \seen`))
+    expect run_command("", input: as_lines(`deliver A m; crash A; flag A 1 \`))
+      == refusal("line 3: malformed", stdout: as_lines("A uid 1 m; A crashed"))
   })
 }
 

@@ -1,10 +1,16 @@
 // A slow model, written from the words of the spec, which calls nothing of the program's. It has no
 // indexes, and each message is a whole copy.
 import ./cluster { Cluster }
-import ./events { Event, Node }
+import ./events { Event, Node, Selection }
 import ./runs { Run, random_run }
 
-type Sets { claims: Set<(Int, Text)> = Set(), expunged: Set<Text> = Set() }
+// A setting is a message's identifier, a flag, and a number that no other setting has.
+type Sets {
+  claims: Set<(Int, Text)> = Set(),
+  expunged: Set<Text> = Set(),
+  settings: Set<(Text, Text, Int)> = Set(),
+  cancelled: Set<(Text, Text, Int)> = Set(),
+}
 
 fn Sets.highest(self) -> Int { @claims.map(((uid, _)) => uid).max() else 0 }
 
@@ -33,9 +39,39 @@ fn Sets.live(self) -> List<(Int, Text)> {
   @claims.keys().filter(pair => @condition(pair.0) == "live").sorted()
 }
 
+// R14
+fn Sets.flags(self, id: Str) -> List<Text> {
+  standing = @settings.difference(@cancelled).keys().filter(setting => setting.0 == id)
+  Set.of(standing.map(setting => copy setting.1)).keys().sorted()
+}
+
+fn Sets.flags_line(self, n: Str, uid: Int, id: Str) -> Text {
+  "{n} flags {uid} {id}" + @flags(id).map(flag => " {flag}").join("")
+}
+
+fn Sets.found(self, n: Str, mail: [(Int, Text)]) -> List<Text> {
+  var lines: List<Text> = ["{n} found {mail.size}"]
+  for (uid, id) in mail { lines.push(@flags_line(n, uid, id)) }
+  lines
+}
+
+fn Sets.live_among(self, uids: Selection) -> List<(Int, Text)> {
+  @live().filter(pair => match uids {
+    :one(uid) => pair.0 == uid
+    :range(low, high) => low <= pair.0 <= high
+  })
+}
+
+fn Sets.answer_flags(self, n: Str, uids: Selection) -> List<Text> {
+  :one(uid) = uids else return @found(n, @live_among(uids))
+  if @condition(uid) != "live" { return ["{n} {@condition(uid)} {uid}"] }
+  [@flags_line(n, uid, @claimants(uid)[0])]
+}
+
 // R6 and R7
 fn merged(ours: Sets, theirs: Sets, max_uid: Int) -> Sets? {
   var union = Sets {
+    ..ours,
     claims: ours.claims.union(theirs.claims),
     expunged: ours.expunged.union(theirs.expunged),
   }
@@ -63,6 +99,7 @@ type Model {
   down: Set<Text> = Set(),
   messages: List<(Text, Sets)?> = [],
   is_split: Bool = false,
+  settings_made: Int = 0,
 }
 
 fn name_of(node: Node) -> Text {
@@ -89,6 +126,9 @@ fn Model.answer(edit self, event: Event) -> List<Text> {
         | :expunge(node, _)
         | :fetch(node, _)
         | :show(node)
+        | :flag(node, _, _)
+        | :unflag(node, _, _)
+        | :flags(node, _)
         | :sync(node)
         | :crash(node) => {
       n = name_of(node)
@@ -124,6 +164,24 @@ fn Model.answer_at(edit self, n: Str, event: Event) -> List<Text> {
       for (uid, id) in sets.live() { lines.push("{n} live {uid} {id}") }
       lines
     }
+    :flag(_, uids, flag) => {
+      for (_, id) in sets.live_among(uids) {
+        @settings_made += 1
+        @sets[n].settings.add((id, flag, @settings_made))
+      }
+
+      @sets[n].answer_flags(n, uids)
+    }
+    :unflag(_, uids, flag) => {
+      for (_, id) in sets.live_among(uids) {
+        for setting in sets.settings {
+          if setting.0 == id and setting.1 == flag { @sets[n].cancelled.add(setting) }
+        }
+      }
+
+      @sets[n].answer_flags(n, uids)
+    }
+    :flags(_, uids) => sets.answer_flags(n, uids)
     :sync(_) => {
       @messages.push((if n == "A" { "B" } else { "A" }, sets))
       ["{n} sent {@messages.size}"]
@@ -189,6 +247,6 @@ test "the random runs reach every kind of answer" {
   var kinds = Set<Text>()
   for seed in 0..100 { kinds.extend(expect_same_answers(u64(seed))) }
   expect kinds.keys().sorted().join(" ")
-    == "crashed cut deleted down dropped expunged full gone has heal live merged next none "
-      + "overflow restarted retired sent split uid up vanish"
+    == "crashed cut deleted down dropped expunged flags found full gone has heal live merged next "
+      + "none overflow restarted retired sent split uid up vanish"
 }

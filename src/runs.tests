@@ -1,14 +1,16 @@
 // Random runs of events, for the tests that follow a whole run.
 import random
-import ./events { Event, Node }
+import ./events { Event, Node, Selection }
 import ./state { Uid, highest_possible_uid }
 
 pub data Run { max_uid: Uid, events: List<Event> }
 
 const ids: List<Text> = ["a", "A", "ab", "b", "-", ".", "_", "9", "10", "z", "m", "n", "o", "p"]
 
+const flags: List<Text> = ["\\seen", "\\seen", "\\seen", "$seen", "seen", "\\deleted", "_"]
+
 // Half of the runs have so few UIDs that they may run out. Identifiers repeat, as on a retry, and
-// messages are received late, twice or never.
+// messages are received late, twice or never. Events about flags come on top of the 80 others.
 pub fn random_run(seed: u64) -> Run {
   var rng = random.new(seed), events = List<Event>(), sent = 0
   max_uid = if rng.below(2) == 0 { highest_possible_uid } else { 1 + rng.below(16) }
@@ -33,7 +35,26 @@ pub fn random_run(seed: u64) -> Run {
 
     if event is :sync(_) { sent += 1 }
     events.push(event)
+    if rng.below(3) > 0 { events.push(flag_event(edit rng, uids: 2 + step / 4)) }
   }
 
   Run { max_uid, events }
+}
+
+// Ranges are often wide and one flag is common, so that the nodes often disagree about a flag.
+fn flag_event(edit rng: random.Rng, uids: Int) -> Event {
+  node = Node.all[rng.below(2)]
+  flag = flags[rng.below(flags.size)]
+  uid = 1 + rng.below(uids)
+  selection: Selection = match rng.below(4) {
+    0 | 1 => :one(uid)
+    2 => :range(uid, uid + rng.below(4))
+    else => :range(1, highest_possible_uid)
+  }
+
+  match rng.below(7) {
+    0..=2 => :flag(node, selection, flag)
+    3..=5 => :unflag(node, selection, flag)
+    else => :flags(node, selection)
+  }
 }
