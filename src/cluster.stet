@@ -186,6 +186,8 @@ pub fn Cluster.handle(edit self, event: Event) -> List<Text> {
     :flag(node, uids, flag) => @flag(node, uids, flag)
     :unflag(node, uids, flag) => @unflag(node, uids, flag)
     :flags(node, uids) => @list_flags(node, uids, @selected(node, uids))
+    :with(node, flag) => @search(node, flag, is_on: true)
+    :without(node, flag) => @search(node, flag, is_on: false)
     :sync(node) => [@sync(node)]
     :recv(number) => @receive(number)
     :drop(number) => [@drop(number)]
@@ -210,6 +212,7 @@ fn node_needed_by(event: Event) -> Node? {
   match event {
     :deliver(node, _) | :expunge(node, _) | :fetch(node, _) => node
     :flag(node, _, _) | :unflag(node, _, _) | :flags(node, _) => node
+    :with(node, _) | :without(node, _) => node
     :show(node) | :sync(node) | :crash(node) => node
     :recv(_) | :drop(_) | :split | :heal | :restart(_) => none
   }
@@ -268,6 +271,12 @@ fn Cluster.list_flags(self, node: Node, uids: Selection, live: [Claim]) -> List<
   :one(uid) = uids else return list_found(node, live, host.flags)
   made = live.first() else return [describe(node, uid, host.mailbox.state.resolve(uid))]
   [flags_line(node, made, host.flags)]
+}
+
+fn Cluster.search(self, node: Node, flag: Flag, is_on: Bool) -> List<Text> {
+  host = @host(node)
+  found = host.mailbox.state.all_live().filter(made => host.flags.is_on(made.id, flag) == is_on)
+  list_found(node, found, host.flags)
 }
 
 fn Cluster.sync(edit self, node: Node) -> Text {

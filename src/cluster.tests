@@ -57,7 +57,7 @@ test "a node that's down does nothing, and restarts with all that it had" {
     ("restart A", "A up"),
     ("crash A", "A crashed"),
     (each("deliver A n", "expunge A 1", "fetch A 1", "show A", "sync A", "crash A"), "A down"),
-    (each("flag A 1 x", "unflag A 1:2 x", "flags A 1"), "A down"),
+    (each("flag A 1 x", "unflag A 1:2 x", "flags A 1", "with A x", "without A x"), "A down"),
     ("sync B", "B sent 1"),
     ("restart A", "A restarted"),
     ("flags A 1", "A flags 1 m"),

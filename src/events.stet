@@ -24,6 +24,8 @@ pub type Event =
   | flag(Node, Selection, Flag)
   | unflag(Node, Selection, Flag)
   | flags(Node, Selection)
+  | with(Node, Flag)
+  | without(Node, Flag)
   | sync(Node)
   | recv(Int)
   | drop(Int)
@@ -46,6 +48,8 @@ table Kind | operands: Int {
   flag     | 3
   unflag   | 3
   flags    | 2
+  with     | 2
+  without  | 2
   sync     | 1
   recv     | 1
   drop     | 1
@@ -94,6 +98,8 @@ fn event_of(kind: Kind, words: [[u8]]) -> Event? {
     :unflag =>
       :unflag(try parse_node(words[0]), try parse_selection(words[1]), try parse_flag(words[2]))
     :flags => :flags(try parse_node(words[0]), try parse_selection(words[1]))
+    :with => :with(try parse_node(words[0]), try parse_flag(words[1]))
+    :without => :without(try parse_node(words[0]), try parse_flag(words[1]))
     :sync => :sync(try parse_node(words[0]))
     :recv => :recv(try parse_number(words[0]))
     :drop => :drop(try parse_number(words[0]))

@@ -6,6 +6,8 @@ test "each event is read" {
   expect parse_line("flag A 1 x") == :flag(:a, :one(1), "x")
   expect parse_line("unflag B 2:3 x") == :unflag(:b, :range(2, 3), "x")
   expect parse_line("flags A 4294967295") == :flags(:a, :one(4_294_967_295))
+  expect parse_line("with A X") == :with(:a, "x")
+  expect parse_line("without B x") == :without(:b, "x")
   expect parse_line("sync A") == :sync(:a)
   expect parse_line("recv 10") == :recv(10)
   expect parse_line("drop 4294967295") == :drop(4_294_967_295)
@@ -113,6 +115,8 @@ test "every event is refused with a word too few or too many, or with any one of
     "flag A 1 x",
     "unflag A 1:2 x",
     "flags A 1",
+    "with A x",
+    "without A x",
     "sync A",
     "recv 1",
     "drop 1",

@@ -85,6 +85,33 @@ test "a retried message keeps its other UID" with scenarios {
   )
 }
 
+test "flags are set and cleared whatever their case, and survive a crash" with scenarios {
+  expect_run(
+    `deliver A m; flags A 1; flag A 1 \Seen; flag A 1 Work; flag A 1 $Seen; flag A 1 2027; `
+      + `flag A 1 \SEEN; unflag A 1 seen; unflag A 1 \seen; deliver A m; flag A 2 work; `
+      + `deliver A n; flags A 2; crash A; unflag A 1 work; with A work; restart A; flags A 1; `
+      + `fetch A 1; show A`,
+    `A uid 1 m; A flags 1 m; A flags 1 m \seen; A flags 1 m \seen work; `
+      + `A flags 1 m $seen \seen work; A flags 1 m $seen 2027 \seen work; `
+      + `A flags 1 m $seen 2027 \seen work; A flags 1 m $seen 2027 \seen work; `
+      + `A flags 1 m $seen 2027 work; A has 1 m; A none 2; A uid 2 n; A flags 2 n; A crashed; `
+      + `A down; A down; A restarted; A flags 1 m $seen 2027 work; A uid 1 m; `
+      + `A next 3 live 2 retired 0 gone 0; A live 1 m; A live 2 n`,
+  )
+}
+
+test "a range and a search answer for just the live mail" with scenarios {
+  expect_run(
+    `deliver A a; deliver A b; deliver A c; deliver A d; expunge A 2; flag A 3:1 \Seen; `
+      + `flag A 4 \Deleted; unflag A 3:4294967295 \Seen; flags A 2; flags A 2:2; `
+      + `without A \Seen; with A \SEEN; with B \Seen`,
+    `A uid 1 a; A uid 2 b; A uid 3 c; A uid 4 d; A expunged 2 b; A found 2; `
+      + `A flags 1 a \seen; A flags 3 c \seen; A flags 4 d \deleted; A found 2; A flags 3 c; `
+      + `A flags 4 d \deleted; A gone 2; A found 0; A found 2; A flags 3 c; `
+      + `A flags 4 d \deleted; A found 1; A flags 1 a \seen; B found 0`,
+  )
+}
+
 // A range is written backwards and a flag in capitals, since neither should matter.
 fn word_of(uids: Selection) -> Text {
   match uids {
@@ -102,6 +129,8 @@ fn line_of(event: Event) -> Text {
     :flag(node, uids, flag) => "flag {node.label} {word_of(uids)} {flag.upper_ascii()}"
     :unflag(node, uids, flag) => "unflag {node.label} {word_of(uids)} {flag}"
     :flags(node, uids) => "flags {node.label} {word_of(uids)}"
+    :with(node, flag) => "with {node.label} {flag}"
+    :without(node, flag) => "without {node.label} {flag}"
     :sync(node) => "sync {node.label}"
     :recv(number) => "recv {number}"
     :drop(number) => "drop {number}"

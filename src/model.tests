@@ -129,6 +129,8 @@ fn Model.answer(edit self, event: Event) -> List<Text> {
         | :flag(node, _, _)
         | :unflag(node, _, _)
         | :flags(node, _)
+        | :with(node, _)
+        | :without(node, _)
         | :sync(node)
         | :crash(node) => {
       n = name_of(node)
@@ -182,6 +184,8 @@ fn Model.answer_at(edit self, n: Str, event: Event) -> List<Text> {
       @sets[n].answer_flags(n, uids)
     }
     :flags(_, uids) => sets.answer_flags(n, uids)
+    :with(_, flag) => sets.found(n, sets.live().filter(pair => sets.flags(pair.1).has(flag)))
+    :without(_, flag) => sets.found(n, sets.live().filter(pair => not sets.flags(pair.1).has(flag)))
     :sync(_) => {
       @messages.push((if n == "A" { "B" } else { "A" }, sets))
       ["{n} sent {@messages.size}"]

@@ -52,9 +52,11 @@ fn flag_event(edit rng: random.Rng, uids: Int) -> Event {
     else => :range(1, highest_possible_uid)
   }
 
-  match rng.below(7) {
+  match rng.below(9) {
     0..=2 => :flag(node, selection, flag)
     3..=5 => :unflag(node, selection, flag)
+    6 => :with(node, flag)
+    7 => :without(node, flag)
     else => :flags(node, selection)
   }
 }
