@@ -1,9 +1,10 @@
-// What a merge changes for a node's clients (R8).
+// What a merge changes for a node's clients (R8 and R16).
+import ./flags { Flags }
 import ./homeless { homeless_in_order }
 import ./mailbox { Mailbox, Overflow, is_merge_of }
-import ./state { Claim, State, grew_into, has_no_gaps, has_rival, is_ascending }
+import ./state { Claim, Id, State, grew_into, has_no_gaps, has_rival, is_ascending }
 
-pub data Changes { vanished: List<Claim>, appeared: List<Claim> }
+pub data Changes { vanished: List<Claim>, appeared: List<Claim>, reflagged: List<Claim> = [] }
 
 // The list ascends, and has exactly the UIDs that are live in one state and not in the other.
 pub spec fn lists_live_only_in(list: [Claim], state: State, not_in: State) -> Bool {
@@ -72,6 +73,28 @@ pub fn merge_and_report(edit mailbox: Mailbox, theirs: State) -> Changes {
 
   // Every UID up to the highest was claimed already (R12), so none of those can have become live.
   Changes { vanished, appeared: mailbox.state.live_above(highest_before) }
+}
+
+// The live UIDs whose flags differ from before a merge, ascending, given the UIDs that it made live
+// and the messages whose flags it changed.
+pub fn find_reflagged(
+  state: State,
+  flags: Flags,
+  appeared: [Claim],
+  changed: Set<Id>,
+) -> List<Claim> {
+  var found = Set<Claim>()
+  for id in changed {
+    if state.expunged.has(id) { continue }
+    for uid in state.uncontested_uids(id) { found.add(Claim { uid, id }) }
+  }
+
+  // A UID that wasn't live counts as having had no flags, whatever its message had.
+  for made in appeared {
+    if flags.of(made.id).is_empty() { found.swap_remove(made) } else { found.add(made) }
+  }
+
+  found.keys().sorted_by(made => made.uid)
 }
 
 // The claim is live in ours, and they contest its UID or have expunged its identifier.

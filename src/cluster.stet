@@ -285,6 +285,7 @@ fn Cluster.sync(edit self, node: Node) -> Text {
   @in_flight[@sent_count] = Message {
     sender: node,
     version: state.version(),
+    fact_count: @host(node).flags.facts.size,
     whole: proof_only(state),
   }
 
@@ -299,15 +300,15 @@ fn Cluster.receive(edit self, number: Int) -> List<Text> {
   if not @host(node).is_up { return ["{label} down"] }
 
   changes = @merge(message) else return ["{label} overflow {number}"]
-  report(node, number, changes)
+  report(node, number, changes, @host(node).flags)
 }
 
 fn Cluster.merge(edit self, message: Message) -> Changes? {
   proved require was_sent_from(message, @host(message.sender).mailbox.state)
 
   match message.sender {
-    :a => @b.receive(message, sender: @a.mailbox.state)
-    :b => @a.receive(message, sender: @b.mailbox.state)
+    :a => @b.receive(message, sender: @a.mailbox.state, sender_flags: @a.flags)
+    :b => @a.receive(message, sender: @b.mailbox.state, sender_flags: @b.flags)
   }
 }
 
@@ -320,12 +321,13 @@ fn Cluster.restart(edit self, node: Node) -> Text {
   if was_up { "{node.label} up" } else { "{node.label} restarted" }
 }
 
-fn report(node: Node, number: Int, changes: Changes) -> List<Text> {
+fn report(node: Node, number: Int, changes: Changes, flags: Flags) -> List<Text> {
   claim spells(result, node, number, changes)
 
   var lines: List<Text> = ["{node.label} merged {number}"]
   for made in changes.vanished { lines.push("{node.label} vanish {made.uid} {made.id}") }
   for made in changes.appeared { lines.push("{node.label} uid {made.uid} {made.id}") }
+  for made in changes.reflagged { lines.push(flags_line(node, made, flags)) }
   lines
 }
 

@@ -16,6 +16,12 @@ pub type Flags {
   standing: Map<Id, Map<Flag, Set<Stamp>>> = Map(),
 }
 
+pub fn Fact.setting(self) -> read Setting {
+  match self {
+    :made(setting) | :cancelled(setting) => setting
+  }
+}
+
 pub fn Flags.new() -> Flags { Flags {} }
 
 pub fn Flags.is_on(self, id: Id, flag: Flag) -> Bool {
@@ -37,6 +43,28 @@ pub fn Flags.set(edit self, id: Id, flag: Flag, maker: Node) {
 pub fn Flags.clear(edit self, id: Id, flag: Flag) {
   stamps = @standing.get(id)?.get(flag)?.keys() else return
   for stamp in stamps { @add(:cancelled(Setting { id, flag, stamp })) }
+}
+
+// Adds the facts that the sender learned between knowing `since` of them and knowing `until` (R15).
+// Returns the messages whose flags now differ.
+pub fn Flags.merge(edit self, sender: Flags, since: Size, until: Size) -> Set<Id> {
+  require until <= sender.facts.size
+
+  var was_on = Map<(Id, Flag), Bool>()
+  for at in since..until {
+    fact = sender.facts.key_at(at)
+    if @facts.has(fact) { continue }
+    Setting { id, flag, .. } = fact.setting()
+    _ = was_on.get_or_insert((id, flag), @is_on(id, flag))
+    @add(fact)
+  }
+
+  var changed = Set<Id>()
+  for (id, flag), before in was_on {
+    if @is_on(id, flag) != before { changed.add(id) }
+  }
+
+  changed
 }
 
 fn Flags.add(edit self, fact: Fact) {

@@ -1,5 +1,5 @@
 // One node, and the messages that it sends and merges (R9).
-import ./changes { Changes, lists_live_only_in, merge_and_report }
+import ./changes { Changes, lists_live_only_in, merge_and_report, find_reflagged }
 import ./events { Node }
 import ./flags { Flags }
 import ./homeless { are_homeless_in_order, has_rival_in_either, homeless_in_order, is_homeless }
@@ -9,19 +9,20 @@ import ./state { Claim, Id, State, Version, grew_into, knows, meets_r12 }
 
 part proofs/host
 
-// The mailbox, the flags and `merged` are the node's durable record. Each change is made to them
-// whole, before the answer (R11). `refusals` only saves time.
+// The mailbox, the flags and what has been merged are the node's durable record. Each change is
+// made to them whole, before the answer (R11). `refusals` only saves time.
 pub data Host {
   mailbox: Mailbox,
   flags: Flags = Flags.new(),
   merged: Version = Version {},  // the latest of the other node's versions that it has merged
+  merged_facts: Size = 0,        // how many of the other node's facts about flags it has merged
   refusals: Refusals = Refusals {},
   is_up: Bool = true,
 }
 
-// The version stands for a copy of the sender's whole state at the sending, and takes no room.
-// `whole` is that copy, which only proofs have.
-pub data Message { sender: Node, version: Version, whole: ProofOnly<State> }
+// The version and the count of facts stand for a copy of the sender's whole state at the sending,
+// and take no room. `whole` is that copy, which only proofs have.
+pub data Message { sender: Node, version: Version, fact_count: Size, whole: ProofOnly<State> }
 
 // The message's copy meets R12, and is what the sender's state was at the message's version.
 pub spec fn was_sent_from(message: Message, sender: State) -> Bool {
@@ -41,7 +42,7 @@ pub spec fn holds_version(holder: State, state: State, version: Version) -> Bool
 
 // Merges a message, by reading from the sender's present state the part that's new here. Returns
 // none if R7 refuses it.
-pub fn Host.receive(edit self, message: Message, sender: State) -> Changes? {
+pub fn Host.receive(edit self, message: Message, sender: State, sender_flags: Flags) -> Changes? {
   proved require meets_r12(@mailbox.state), was_sent_from(message, sender)
   proved require holds_version(@mailbox.state, sender, @merged)
   proved require are_true_of(@refusals, @mailbox, sender)
@@ -97,5 +98,10 @@ pub fn Host.receive(edit self, message: Message, sender: State) -> Changes? {
   prove is_merge_of(@mailbox.state, ours, message.whole, movers)
   proof merge_keeps_r12(@mailbox.state, ours, message.whole, movers)
   @merged = @merged.later_of(message.version)
-  changes
+
+  // The flags come last, so that a refused merge takes none of them (R15).
+  changed = @flags.merge(sender_flags, since: @merged_facts, until: message.fact_count)
+  @merged_facts = max(@merged_facts, message.fact_count)
+  reflagged = find_reflagged(@mailbox.state, @flags, changes.appeared, changed)
+  Changes { ..changes, reflagged }
 }

@@ -112,6 +112,56 @@ test "a range and a search answer for just the live mail" with scenarios {
   )
 }
 
+test "flags follow their messages through a collision" with scenarios {
+  expect_run(
+    `split; deliver A m; deliver B n; deliver B o; flag A 1 \Flagged; flag B 1:2 \Seen; `
+      + `heal; sync A; recv 1; unflag B 1 \Seen; flag A 1 \Answered; sync B; recv 2; sync A; `
+      + `recv 3`,
+    `net split; A uid 1 m; B uid 1 n; B uid 2 o; A flags 1 m \flagged; B found 2; `
+      + `B flags 1 n \seen; B flags 2 o \seen; net heal; A sent 1; B merged 1; B vanish 1 n; `
+      + `B uid 3 m; B uid 4 n; B flags 3 m \flagged; B flags 4 n \seen; B retired 1; `
+      + `A flags 1 m \answered \flagged; B sent 2; A merged 2; A vanish 1 m; A uid 2 o; `
+      + `A uid 3 m; A uid 4 n; A flags 2 o \seen; A flags 3 m \answered \flagged; `
+      + `A flags 4 n \seen; A sent 3; B merged 3; B flags 3 m \answered \flagged`,
+  )
+}
+
+test "clearing a flag loses only to a setting that it hadn't seen" with scenarios {
+  expect_run(
+    `deliver A m; deliver A n; flag A 1:2 \Seen; sync A; recv 1; flag A 2 \Seen; `
+      + `unflag B 1:2 \Seen; recv 1; sync B; recv 2; sync A; recv 3; recv 1; recv 2; flags B 1:2`,
+    `A uid 1 m; A uid 2 n; A found 2; A flags 1 m \seen; A flags 2 n \seen; A sent 1; `
+      + `B merged 1; B uid 1 m; B uid 2 n; B flags 1 m \seen; B flags 2 n \seen; `
+      + `A flags 2 n \seen; B found 2; B flags 1 m; B flags 2 n; B merged 1; B sent 2; `
+      + `A merged 2; A flags 1 m; A sent 3; B merged 3; B flags 2 n \seen; B merged 1; `
+      + `A merged 2; B found 2; B flags 1 m; B flags 2 n \seen`,
+  )
+}
+
+test "mail that both nodes accepted has one set of flags, until it's expunged" with scenarios {
+  expect_run(
+    `deliver A g; deliver B h; deliver B g; flag A 1 x; sync A; unflag A 1 x; flag A 1 y; `
+      + `flag B 2 y; unflag B 2 y; sync A; recv 1; recv 2; expunge A 1; flag B 2 \Flagged; `
+      + `sync B; recv 3; sync A; recv 4; flag B 2 y; with B y`,
+    `A uid 1 g; B uid 1 h; B uid 2 g; A flags 1 g x; A sent 1; A flags 1 g; A flags 1 g y; `
+      + `B flags 2 g y; B flags 2 g; A sent 2; B merged 1; B vanish 1 h; B uid 3 h; `
+      + `B flags 2 g x; B merged 2; B flags 2 g y; A expunged 1 g; B flags 2 g \flagged y; `
+      + `B sent 3; A merged 3; A uid 3 h; A sent 4; B merged 4; B vanish 2 g; B gone 2; B found 0`,
+  )
+}
+
+test "a refused merge takes no flags, and a full mailbox does" with scenarios {
+  expect_run(
+    `deliver A s; sync A; recv 1; deliver A m; deliver B n; flag A 1:2 \Seen; sync A; `
+      + `recv 2; flags B 1; expunge B 2; recv 2; deliver B p; flag B 3 later`,
+    `A uid 1 s; A sent 1; B merged 1; B uid 1 s; A uid 2 m; B uid 2 n; A found 2; `
+      + `A flags 1 s \seen; A flags 2 m \seen; A sent 2; B overflow 2; B flags 1 s; `
+      + `B expunged 2 n; B merged 2; B uid 3 m; B flags 1 s \seen; B flags 3 m \seen; B full p; `
+      + `B flags 3 m \seen later`,
+    arguments: "--max-uid 3",
+  )
+}
+
 // A range is written backwards and a flag in capitals, since neither should matter.
 fn word_of(uids: Selection) -> Text {
   match uids {

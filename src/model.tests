@@ -68,12 +68,13 @@ fn Sets.answer_flags(self, n: Str, uids: Selection) -> List<Text> {
   [@flags_line(n, uid, @claimants(uid)[0])]
 }
 
-// R6 and R7
+// R6, R7 and R15
 fn merged(ours: Sets, theirs: Sets, max_uid: Int) -> Sets? {
   var union = Sets {
-    ..ours,
     claims: ours.claims.union(theirs.claims),
     expunged: ours.expunged.union(theirs.expunged),
+    settings: ours.settings.union(theirs.settings),
+    cancelled: ours.cancelled.union(theirs.cancelled),
   }
 
   var homeless = List<(Int, Text)>()
@@ -198,14 +199,15 @@ fn Model.answer_at(edit self, n: Str, event: Event) -> List<Text> {
   }
 }
 
-// R8 and R10
+// R8, R10 and R16
 fn Model.receive(edit self, k: Int) -> List<Text> {
   if k > @messages.size { return ["net none {k}"] }
   (n, theirs) = copy @messages[k - 1] else return ["net none {k}"]
   if @is_split { return ["net cut {k}"] }
   if @down.has(n) { return ["{n} down"] }
 
-  before = @sets[n].live()
+  earlier = copy @sets[n]
+  before = earlier.live()
   @sets[n] = merged(@sets[n], theirs, @max_uid) else return ["{n} overflow {k}"]
   after = @sets[n].live()
 
@@ -216,6 +218,11 @@ fn Model.receive(edit self, k: Int) -> List<Text> {
 
   for (uid, id) in after {
     if not before.any(pair => pair.0 == uid) { lines.push("{n} uid {uid} {id}") }
+  }
+
+  for (uid, id) in after {
+    had = if earlier.condition(uid) == "live" { earlier.flags(id) } else { [] }
+    if @sets[n].flags(id) != had { lines.push(@sets[n].flags_line(n, uid, id)) }
   }
 
   lines
