@@ -183,8 +183,8 @@ pub fn Cluster.handle(edit self, event: Event) -> List<Text> {
     :expunge(node, uid) => [@expunge(node, uid)]
     :fetch(node, uid) => [describe(node, uid, @host(node).mailbox.state.resolve(uid))]
     :show(node) => show(node, @host(node).mailbox.state)
-    :flag(node, uids, flag) => @flag(node, uids, flag)
-    :unflag(node, uids, flag) => @unflag(node, uids, flag)
+    :flag(node, uids, flag) => @turn(node, uids, flag, turns_on: true)
+    :unflag(node, uids, flag) => @turn(node, uids, flag, turns_on: false)
     :flags(node, uids) => @list_flags(node, uids, @selected(node, uids))
     :with(node, flag) => @search(node, flag, is_on: true)
     :without(node, flag) => @search(node, flag, is_on: false)
@@ -244,15 +244,9 @@ fn Cluster.expunge(edit self, node: Node, uid: Uid) -> Text {
   if found is :live(id) { "{node.label} expunged {uid} {id}" } else { describe(node, uid, found) }
 }
 
-fn Cluster.flag(edit self, node: Node, uids: Selection, flag: Flag) -> List<Text> {
+fn Cluster.turn(edit self, node: Node, uids: Selection, flag: Flag, turns_on: Bool) -> List<Text> {
   live = @selected(node, uids)
-  for made in live { @host(node).flags.set(made.id, flag, maker: node) }
-  @list_flags(node, uids, live)
-}
-
-fn Cluster.unflag(edit self, node: Node, uids: Selection, flag: Flag) -> List<Text> {
-  live = @selected(node, uids)
-  for made in live { @host(node).flags.clear(made.id, flag) }
+  for made in live { @host(node).flags.turn(made.id, flag, turns_on) }
   @list_flags(node, uids, live)
 }
 
@@ -285,7 +279,7 @@ fn Cluster.sync(edit self, node: Node) -> Text {
   @in_flight[@sent_count] = Message {
     sender: node,
     version: state.version(),
-    fact_count: @host(node).flags.facts.size,
+    action_count: @host(node).flags.own.size,
     whole: proof_only(state),
   }
 

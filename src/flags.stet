@@ -1,62 +1,52 @@
 // The settings and cancellations of flags that one node knows, and which flags they leave on (R14).
 // They name a message by its identifier, and know nothing of UIDs, so they follow it (R13).
-import ./events { Flag, Node }
+//
+// A node knows all its own actions, and the first so many of the other node's. So one count says
+// which of the other node's settings an `unflag` knew of, and cancels.
+import ./events { Flag }
 import ./state { Id }
 
-// Tells a setting from all others, by the node that made it and how many facts that node knew then.
-pub data Stamp { maker: Node, serial: Size }
+// A `flag` or an `unflag` of one message, at a node that had merged `heard_count` of the other's.
+pub data Action { id: Id, flag: Flag, turns_on: Bool, heard_count: Size }
 
-pub data Setting { id: Id, flag: Flag, stamp: Stamp }
-
-pub type Fact = made(Setting) | cancelled(Setting)
-
-// `facts` only grows. `standing` is an index of it, by message and then by flag.
 pub type Flags {
-  pub readonly facts: Set<Fact> = Set(),
-  standing: Map<Id, Map<Flag, Set<Stamp>>> = Map(),
-}
-
-pub fn Fact.setting(self) -> read Setting {
-  match self {
-    :made(setting) | :cancelled(setting) => setting
-  }
+  pub readonly own: List<Action> = [],
+  pub readonly heard_count: Size = 0,
+  // Each message's flags that are on. With each is how many of our actions the other node must have
+  // heard for its `unflag` to turn it off, which is 0 if no setting of ours stands.
+  on: Map<Id, Map<Flag, Size>> = Map(),
 }
 
 pub fn Flags.new() -> Flags { Flags {} }
 
 pub fn Flags.is_on(self, id: Id, flag: Flag) -> Bool {
-  @standing.get(id) is some(by_flag) and by_flag.has(flag)
+  @on.get(id) is some(flags) and flags.has(flag)
 }
 
 // The message's flags that are on, in ascending order.
 pub fn Flags.of(self, id: Id) -> List<Flag> {
-  by_flag = @standing.get(id) else return []
-  by_flag.keys().sorted()
+  flags = @on.get(id) else return []
+  flags.keys().sorted()
 }
 
-// Makes a new setting, even if the flag is on already.
-pub fn Flags.set(edit self, id: Id, flag: Flag, maker: Node) {
-  @add(:made(Setting { id, flag, stamp: Stamp { maker, serial: @facts.size } }))
+// Makes a new setting, even if the flag is on already, or cancels all those that are known here.
+pub fn Flags.turn(edit self, id: Id, flag: Flag, turns_on: Bool) {
+  @own.push(Action { id, flag, turns_on, heard_count: @heard_count })
+  if turns_on {
+    @on.get_or_insert(id, Map()).set(flag, @own.size)
+  } else if edit @on.get(id) is some(flags) {
+    flags.swap_remove(flag)
+  }
 }
 
-// Cancels every setting of the flag on the message that's known here.
-pub fn Flags.clear(edit self, id: Id, flag: Flag) {
-  stamps = @standing.get(id)?.get(flag)?.keys() else return
-  for stamp in stamps { @add(:cancelled(Setting { id, flag, stamp })) }
-}
-
-// Adds the facts that the sender learned between knowing `since` of them and knowing `until` (R15).
-// Returns the messages whose flags now differ.
-pub fn Flags.merge(edit self, sender: Flags, since: Size, until: Size) -> Set<Id> {
-  require until <= sender.facts.size
-
+// Takes in the other node's first actions, skipping those that it has heard before (R15). Returns
+// the messages whose flags now differ.
+pub fn Flags.merge(edit self, theirs: [Action]) -> Set<Id> {
   var was_on = Map<(Id, Flag), Bool>()
-  for at in since..until {
-    fact = sender.facts.key_at(at)
-    if @facts.has(fact) { continue }
-    Setting { id, flag, .. } = fact.setting()
-    _ = was_on.get_or_insert((id, flag), @is_on(id, flag))
-    @add(fact)
+  for at in @heard_count..theirs.size {
+    action = theirs[at]
+    _ = was_on.get_or_insert((action.id, action.flag), @is_on(action.id, action.flag))
+    @hear(action)
   }
 
   var changed = Set<Id>()
@@ -67,20 +57,13 @@ pub fn Flags.merge(edit self, sender: Flags, since: Size, until: Size) -> Set<Id
   changed
 }
 
-fn Flags.add(edit self, fact: Fact) {
-  if not @facts.add(fact) { return }
-
-  match fact {
-    :made(setting) => {
-      if @facts.has(:cancelled(setting)) { return }
-      edit by_flag = @standing.get_or_insert(setting.id, Map())
-      by_flag.get_or_insert(setting.flag, Set()).add(setting.stamp)
-    }
-    :cancelled(setting) => {
-      edit by_flag = @standing.get(setting.id) else return
-      edit stamps = by_flag.get(setting.flag) else return
-      stamps.swap_remove(setting.stamp)
-      if stamps.is_empty() { by_flag.swap_remove(setting.flag) }
-    }
+// Takes in the other node's next action.
+fn Flags.hear(edit self, action: Action) {
+  @heard_count += 1
+  if action.turns_on {
+    _ = @on.get_or_insert(action.id, Map()).get_or_insert(action.flag, 0)
+  } else if edit @on.get(action.id) is some(flags) {
+    must_have_heard = flags.get(action.flag) else return
+    if action.heard_count >= must_have_heard { flags.swap_remove(action.flag) }
   }
 }

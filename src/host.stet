@@ -9,20 +9,19 @@ import ./state { Claim, Id, State, Version, grew_into, knows, meets_r12 }
 
 part proofs/host
 
-// The mailbox, the flags and what has been merged are the node's durable record. Each change is
-// made to them whole, before the answer (R11). `refusals` only saves time.
+// The mailbox, the flags and `merged` are the node's durable record. Each change is made to them
+// whole, before the answer (R11). `refusals` only saves time.
 pub data Host {
   mailbox: Mailbox,
   flags: Flags = Flags.new(),
   merged: Version = Version {},  // the latest of the other node's versions that it has merged
-  merged_facts: Size = 0,        // how many of the other node's facts about flags it has merged
   refusals: Refusals = Refusals {},
   is_up: Bool = true,
 }
 
-// The version and the count of facts stand for a copy of the sender's whole state at the sending,
-// and take no room. `whole` is that copy, which only proofs have.
-pub data Message { sender: Node, version: Version, fact_count: Size, whole: ProofOnly<State> }
+// The version and the count of actions on flags stand for a copy of the sender's whole state at the
+// sending, and take no room. `whole` is that copy, which only proofs have.
+pub data Message { sender: Node, version: Version, action_count: Size, whole: ProofOnly<State> }
 
 // The message's copy meets R12, and is what the sender's state was at the message's version.
 pub spec fn was_sent_from(message: Message, sender: State) -> Bool {
@@ -100,8 +99,7 @@ pub fn Host.receive(edit self, message: Message, sender: State, sender_flags: Fl
   @merged = @merged.later_of(message.version)
 
   // The flags come last, so that a refused merge takes none of them (R15).
-  changed = @flags.merge(sender_flags, since: @merged_facts, until: message.fact_count)
-  @merged_facts = max(@merged_facts, message.fact_count)
+  changed = @flags.merge(sender_flags.own[..message.action_count])
   reflagged = find_reflagged(@mailbox.state, @flags, changes.appeared, changed)
   Changes { ..changes, reflagged }
 }
