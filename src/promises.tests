@@ -1,13 +1,20 @@
-// P5, P6 and P7, judged from the answers alone, as a client would see them.
+// P5 to P10, judged from the answers alone, as a client would see them.
 import ./cluster { Cluster }
-import ./events { Node }
+import ./events { Event, Node }
 import ./runs { random_run }
+import ./state { highest_possible_uid }
 
-// What `show` would answer now, after a restart if the node is down, without the node's name.
-fn shown(cluster: Cluster, node: Node) -> List<Text> {
+// What the node would answer now, after a restart if it's down, without its name.
+fn asked(cluster: Cluster, node: Node, question: Event) -> List<Text> {
   var probe = copy cluster
   _ = probe.handle(:restart(node))
-  probe.handle(:show(node)).map(line => copy line[2..])
+  probe.handle(question).map(line => copy line[2..])
+}
+
+fn shown(cluster: Cluster, node: Node) -> List<Text> { asked(cluster, node, :show(node)) }
+
+fn all_flags(cluster: Cluster, node: Node) -> List<Text> {
+  asked(cluster, node, :flags(node, :range(1, highest_possible_uid)))
 }
 
 fn number_in(line: Str, word_index: Int) -> Int {
@@ -67,7 +74,7 @@ fn sync_across(edit cluster: Cluster, sender: Node) -> Int? {
   if cluster.handle(:recv(number))[0].contains("merged") { number } else { none }
 }
 
-test "P7: after a round trip both nodes agree, and older messages change nothing" (
+test "P7 and P9: after a round trip both nodes agree, and older messages change nothing" (
   seed: u64,
   starts_at_a: Bool,
 ) {
@@ -84,11 +91,72 @@ test "P7: after a round trip both nodes agree, and older messages change nothing
     else panic("the reply needs no new UID")
   agreed = shown(cluster, :a)
   expect shown(cluster, :b) == agreed
+  agreed_flags = all_flags(cluster, :a)
+  expect all_flags(cluster, :b) == agreed_flags
 
   for number in 1..=last {
     expect ["A merged {number}", "B merged {number}", "net none {number}"].has(
       cluster.handle(:recv(number)).join("\n")
     )
     expect shown(cluster, :a) == agreed and shown(cluster, :b) == agreed
+    expect all_flags(cluster, :a) == agreed_flags and all_flags(cluster, :b) == agreed_flags
+  }
+}
+
+// A setting is known by the step of the run that made it.
+data Setting { id: Text, flag: Text, step: Int }
+
+// The settings that a node has made or merged, and those that it knows were cleared.
+type Told { settings: Set<Setting> = Set(), cleared: Set<Setting> = Set() }
+
+// The message that each flags line names.
+fn ids_in(lines: [Text]) -> List<Text> {
+  lines.filter(line => line[1..].starts_with(" flags ")).map(line => copy line.words().list()[3])
+}
+
+test "P8: a flag stays on its message until a node that knew of the setting clears it" (seed: u64) {
+  run = random_run(seed)
+  var cluster = Cluster.new(run.max_uid), sent = List<Told>()
+  var told = Map<Text, Told>.of_pairs([("A", Told {}), ("B", Told {})])
+  for step, event in run.events {
+    lines = cluster.handle(event)
+    match (event, lines[0].words().list()) {
+      (:flag(_, _, flag), [label, ..]) => {
+        told[label].settings.extend(ids_in(lines).map(id => Setting { id, flag, step }))
+      }
+      (:unflag(_, _, flag), [label, ..]) => {
+        known =
+          told[label].settings.filter(made => made.flag == flag and ids_in(lines).has(made.id))
+        told[label].cleared.add_all(known)
+      }
+      (_, [label, "sent", _]) => sent.push(told[label])
+      (:recv(number), [label, "merged", _]) => {
+        told[label].settings.add_all(sent[number - 1].settings)
+        told[label].cleared.add_all(sent[number - 1].cleared)
+      }
+      else => {}
+    }
+
+    for node in Node.all {
+      standing = told[node.label].settings.difference(told[node.label].cleared)
+      for line in all_flags(cluster, node)[1..] {
+        words = line.words().list()
+        expect Set.of(words[3..].map(flag => "{flag}"))
+          == Set.of(standing.filter(made => made.id == words[2]).map(made => copy made.flag))
+      }
+    }
+  }
+}
+
+test "P10: without the events about flags, every other line is the same" (seed: u64) {
+  run = random_run(seed)
+  var flagged = Cluster.new(run.max_uid), plain = Cluster.new(run.max_uid)
+  for event in run.events + [:restart(:a), :restart(:b), :show(:a), :show(:b)] {
+    lines = flagged.handle(event)
+    if event is :flag(_, _, _) | :unflag(_, _, _) | :flags(_, _) | :with(_, _) | :without(_, _) {
+      continue
+    }
+
+    expect plain.handle(event) == lines.filter(line => not line[1..].starts_with(" flags "))
   }
 }
