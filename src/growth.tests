@@ -3,7 +3,7 @@
 // machine.
 import tasks
 import ./cluster { Cluster }
-import ./events { Event, Node }
+import ./events { Event, Node, Selection }
 import ./state { Claim, State, Uid, highest_possible_uid }
 
 // A run whose work is in step with its lines needs about half of the limit.
@@ -105,5 +105,34 @@ test "the nodes can go on as usual after a split that left too few UIDs" {
 
     driver.send(:a)
     driver.run_spell(a, b, asking: :recv(1))
+  }) succeeds
+}
+
+test "the widest range can be flagged after every round, whatever the mailbox has been through" {
+  set_time_limit(120s)
+  a = each_habits()
+  b = each_habits()
+  expect tasks.isolated(limits: cpu_for(spells: 2), () => {
+    var driver = Driver { cluster: Cluster.new(highest_possible_uid) }
+    _ = driver.deliver(:a)
+    driver.run_spell(a, b, asking: :flag(:a, :range(1, highest_possible_uid), "x"))
+  }) succeeds
+}
+
+test "a few UIDs of a large mailbox can be flagged, and cleared by the other node, again and again" {
+  uids = each(Selection.one(1), Selection.range(1, 2), Selection.range(4_999, highest_possible_uid))
+  is_flag_new = each(false, true)
+  expect tasks.isolated(limits: cpu_for(spells: 2), () => {
+    var driver = Driver { cluster: Cluster.new(highest_possible_uid) }
+    for _ in 0..5_000 { _ = driver.deliver(:a) }
+    _ = driver.handle(:flag(:a, :range(1, highest_possible_uid), "old"))
+    for round in 0..2_000 {
+      flag = if is_flag_new { "f{round}" } else { "f" }
+      _ = driver.handle(:flag(:a, uids, flag))
+      driver.send(:a)
+      _ = driver.handle(:unflag(:b, uids, flag))
+      driver.send(:b)
+      _ = driver.handle(:recv(1))
+    }
   }) succeeds
 }

@@ -68,6 +68,38 @@ timeout 60 "$PROGRAM" --max-uid 299999 < in > out
 [ "$(grep -c '^B overflow ' out)" -eq 10000 ]
 grep -qx 'B merged 1' out
 
+# Each round sets a flag too, with every message left in flight.
+awk 'BEGIN {
+  for (i = 1; i <= 200000; i++)
+    print "deliver A m" i "\nflag A " i " \\Seen\nsync A\nrecv " 2 * i - 1 "\nsync B\nrecv " 2 * i
+  print "recv 1\nwithout B \\Seen\nflags B 200000"
+}' > in
+timeout 60 "$PROGRAM" < in > out
+tail -n 3 out > last
+printf '%s\n' 'B merged 1' 'B found 0' 'B flags 200000 m200000 \seen' | diff - last
+
+# The widest range has one live UID among many dead ones, and its flag is set again and again.
+awk 'BEGIN {
+  print "deliver A kept"
+  for (i = 2; i <= 200000; i++) print "deliver A m" i "\nexpunge A " i "\nflag A 1:4294967295 x"
+  print "sync A\nrecv 1\nunflag B 4294967295:1 x\nsync B\nrecv 2"
+}' > in
+timeout 60 "$PROGRAM" < in > out
+tail -n 2 out > last
+printf 'A merged 2\nA flags 1 kept\n' | diff - last
+
+# Every UID collides, and every message takes its own flag along.
+awk 'BEGIN {
+  for (i = 1; i <= 100000; i++) print "deliver A a" i "\ndeliver B b" i
+  print "flag A 1:4294967295 from-a\nflag B 1:4294967295 from-b\nsync A\nrecv 1\nsync B\nrecv 2"
+}' > in
+timeout 60 "$PROGRAM" < in > out
+tail -n 200000 out > last
+awk 'BEGIN {
+  for (i = 1; i <= 100000; i++)
+    print "A flags " 99999 + 2 * i " a" i " from-a\nA flags " 100000 + 2 * i " b" i " from-b"
+}' | cmp - last
+
 # A line may be any length.
 { printf 'show'; head -c 20000000 /dev/zero | tr '\0' ' '; printf 'A'; } > in
 "$PROGRAM" < in > out
