@@ -1,5 +1,5 @@
 // What a merge changes for a node's clients (R8 and R16).
-import ./flags { Flags }
+import ./flags { Flags, agree_on, has_none }
 import ./homeless { homeless_in_order }
 import ./mailbox { Mailbox, Overflow, is_merge_of }
 import ./state { Claim, Id, State, grew_into, has_no_gaps, has_rival, is_ascending }
@@ -11,6 +11,25 @@ pub spec fn lists_live_only_in(list: [Claim], state: State, not_in: State) -> Bo
   is_ascending(list) and every made: Claim {
     list.has(made)
       == (state.resolve(made.uid) == :live(made.id) and not_in.resolve(made.uid) is not :live(_))
+  }
+}
+
+// R16: the list ascends, and has exactly the live UIDs whose flags differ from before.
+pub spec fn lists_reflagged(
+  list: [Claim],
+  before: State,
+  had: Flags,
+  after: State,
+  flags: Flags,
+) -> Bool {
+  is_ascending(list) and every made: Claim {
+    list.has(made)
+      == (after.resolve(made.uid) == :live(made.id)
+        and if before.resolve(made.uid) is :live(_) {
+          not agree_on(had, flags, made.id)
+        } else {
+          not has_none(flags, made.id)
+        })
   }
 }
 
@@ -83,14 +102,47 @@ pub fn find_reflagged(
   appeared: [Claim],
   changed: Set<Id>,
 ) -> List<Claim> {
+  proved require every made in appeared { state.resolve(made.uid) == :live(made.id) }
+  claim is_ascending(result)
+  claim every made: Claim {
+    result.has(made)
+      == (state.resolve(made.uid) == :live(made.id)
+        and if appeared.has(made) { not has_none(flags, made.id) } else { changed.has(made.id) })
+  }
+
   var found = Set<Claim>()
   for id in changed {
+    invariant every made: Claim {
+      found.has(made)
+        == (state.resolve(made.uid) == :live(made.id)
+          and changed.has(made.id)
+          and not _rest.has(made.id))
+    }
+
     if state.expunged.has(id) { continue }
-    for uid in state.uncontested_uids(id) { found.add(Claim { uid, id }) }
+    spec before = found
+    uids = state.uncontested_uids(id)
+    for at, uid in uids {
+      invariant every made: Claim {
+        found.has(made) == (before.has(made) or (made.id == id and uids[..at].has(made.uid)))
+      }
+
+      found.add(Claim { uid, id })
+    }
   }
 
   // A UID that wasn't live counts as having had no flags, whatever its message had.
-  for made in appeared {
+  for at, made in appeared {
+    invariant every other: Claim {
+      found.has(other)
+        == (state.resolve(other.uid) == :live(other.id)
+          and if appeared[..at].has(other) {
+            not has_none(flags, other.id)
+          } else {
+            changed.has(other.id)
+          })
+    }
+
     if flags.of(made.id).is_empty() { found.swap_remove(made) } else { found.add(made) }
   }
 

@@ -1,8 +1,8 @@
 // The two nodes and the network between them, and the answer to each event.
-import ./changes { Changes, lists_live_only_in }
+import ./changes { Changes, lists_live_only_in, lists_reflagged }
 import ./events { Event, Flag, Node, Selection }
-import ./flags { Flags }
-import ./host { Host, Message, holds_version, was_sent_from }
+import ./flags { Flags, are_in_step }
+import ./host { Host, Message, has_flags_from, holds_version, was_sent_from }
 import ./mailbox { Mailbox, merges_to, overflows }
 import ./promises { growth_keeps_names, keeps_names }
 import ./refusals { are_true_of }
@@ -27,6 +27,11 @@ pub type Cluster {
   claim every _, message in @in_flight {
     was_sent_from(message, if message.sender == :a { @a.mailbox.state } else { @b.mailbox.state })
   }
+  claim every _, message in @in_flight {
+    has_flags_from(message, if message.sender == :a { @a.flags } else { @b.flags })
+  }
+  // Each node has heard the other's first actions on flags, and no others.
+  claim are_in_step(@a.flags, @b.flags)
   // Messages are numbered in order of sending, so a new one never replaces another.
   claim every number, _ in @in_flight { 1 <= number <= @sent_count }
 
@@ -47,23 +52,30 @@ spec fn may_change(cluster: Cluster, event: Event, node: Node) -> Bool {
   }
 }
 
-// The lines are the answer of R8 to a merge that took the node from one state to the other.
-spec fn announces(lines: [Text], node: Node, number: Int, before: State, after: State) -> Bool {
+// The lines are the answer of R8 and R16 to a merge that took the node from `before` to `after`.
+spec fn announces(lines: [Text], node: Node, number: Int, before: Host, after: Host) -> Bool {
   any changes: Changes {
-    lists_live_only_in(changes.vanished, before, not_in: after)
-      and lists_live_only_in(changes.appeared, after, not_in: before)
-      and spells(lines, node, number, changes)
+    lists_live_only_in(changes.vanished, before.mailbox.state, not_in: after.mailbox.state)
+      and lists_live_only_in(changes.appeared, after.mailbox.state, not_in: before.mailbox.state)
+      and lists_reflagged(
+        changes.reflagged, before.mailbox.state, before.flags, after.mailbox.state, after.flags,
+      )
+      and spells(lines, node, number, changes, after.flags)
   }
 }
 
-spec fn spells(lines: [Text], node: Node, number: Int, changes: Changes) -> Bool {
-  lines.size == 1 + changes.vanished.size + changes.appeared.size
+spec fn spells(lines: [Text], node: Node, number: Int, changes: Changes, flags: Flags) -> Bool {
+  flags_begin = 1 + changes.vanished.size + changes.appeared.size
+  lines.size == flags_begin + changes.reflagged.size
     and lines[0] == "{node.label} merged {number}"
     and every at, made in changes.vanished {
       lines[1 + at] == "{node.label} vanish {made.uid} {made.id}"
     }
     and every at, made in changes.appeared {
       lines[1 + changes.vanished.size + at] == "{node.label} uid {made.uid} {made.id}"
+    }
+    and every at, made in changes.reflagged {
+      lines[flags_begin + at] == flags_line(node, made, flags)
     }
 }
 
@@ -103,7 +115,7 @@ pub fn Cluster.handle(edit self, event: Event) -> List<Text> {
     node = peer_of(message.sender)
     ours = before.host(node).mailbox
     (merges_to(state_at(self, node), ours.state, message.whole, ours.max_uid)
-        and announces(result, node, number, ours.state, state_at(self, node)))
+        and announces(result, node, number, before.host(node), @host(node)))
       or (overflows(ours.state, message.whole, ours.max_uid)
         and identical(@host(node).mailbox, ours)
         and result == ["{node.label} overflow {number}"])
@@ -281,6 +293,7 @@ fn Cluster.sync(edit self, node: Node) -> Text {
     version: state.version(),
     action_count: @host(node).flags.own.size,
     whole: proof_only(state),
+    whole_flags: proof_only(@host(node).flags),
   }
 
   "{node.label} sent {@sent_count}"
@@ -299,6 +312,7 @@ fn Cluster.receive(edit self, number: Int) -> List<Text> {
 
 fn Cluster.merge(edit self, message: Message) -> Changes? {
   proved require was_sent_from(message, @host(message.sender).mailbox.state)
+  proved require has_flags_from(message, @host(message.sender).flags)
 
   match message.sender {
     :a => @b.receive(message, sender: @a.mailbox.state, sender_flags: @a.flags)
@@ -316,7 +330,7 @@ fn Cluster.restart(edit self, node: Node) -> Text {
 }
 
 fn report(node: Node, number: Int, changes: Changes, flags: Flags) -> List<Text> {
-  claim spells(result, node, number, changes)
+  claim spells(result, node, number, changes, flags)
 
   var lines: List<Text> = ["{node.label} merged {number}"]
   for made in changes.vanished { lines.push("{node.label} vanish {made.uid} {made.id}") }

@@ -1,7 +1,7 @@
 // One node, and the messages that it sends and merges (R9).
-import ./changes { Changes, lists_live_only_in, merge_and_report, find_reflagged }
+import ./changes { Changes, find_reflagged, lists_live_only_in, lists_reflagged, merge_and_report }
 import ./events { Node }
-import ./flags { Flags }
+import ./flags { Flags, are_in_step, is_union_of, knows_all_of }
 import ./homeless { are_homeless_in_order, has_rival_in_either, homeless_in_order, is_homeless }
 import ./mailbox { Mailbox, Overflow, is_merge_of, merge_keeps_r12, merges_to, overflows }
 import ./refusals { Refusal, Refusals, are_true_of, ruled_out_overflows }
@@ -20,8 +20,14 @@ pub data Host {
 }
 
 // The version and the count of actions on flags stand for a copy of the sender's whole state at the
-// sending, and take no room. `whole` is that copy, which only proofs have.
-pub data Message { sender: Node, version: Version, action_count: Size, whole: ProofOnly<State> }
+// sending, and take no room. `whole` and `whole_flags` are that copy, which only proofs have.
+pub data Message {
+  sender: Node,
+  version: Version,
+  action_count: Size,
+  whole: ProofOnly<State>,
+  whole_flags: ProofOnly<Flags>,
+}
 
 // The message's copy meets R12, and is what the sender's state was at the message's version.
 pub spec fn was_sent_from(message: Message, sender: State) -> Bool {
@@ -29,6 +35,11 @@ pub spec fn was_sent_from(message: Message, sender: State) -> Bool {
     and grew_into(message.whole, sender)
     and message.version.claim_count == message.whole.claims.size
     and message.version.expunged_count == message.whole.expunged.size
+}
+
+// The message's copy of the flags is what the sender knew after that many actions.
+pub spec fn has_flags_from(message: Message, sender: Flags) -> Bool {
+  knows_all_of(sender, message.whole_flags) and message.action_count == message.whole_flags.own.size
 }
 
 // `holder` has all that `state` had at that version.
@@ -45,6 +56,7 @@ pub fn Host.receive(edit self, message: Message, sender: State, sender_flags: Fl
   proved require meets_r12(@mailbox.state), was_sent_from(message, sender)
   proved require holds_version(@mailbox.state, sender, @merged)
   proved require are_true_of(@refusals, @mailbox, sender)
+  proved require has_flags_from(message, sender_flags), are_in_step(@flags, sender_flags)
   spec ours = old @mailbox.state
 
   // R9: the refusal, the new state and the report are those of a merge with the whole copy.
@@ -55,11 +67,13 @@ pub fn Host.receive(edit self, message: Message, sender: State, sender_flags: Fl
 
   claim if result is not none {
     merges_to(@mailbox.state, ours, message.whole, @mailbox.max_uid)
+      and is_union_of(@flags, old @flags, message.whole_flags)
   }
 
   claim if result is some(changes) {
     lists_live_only_in(changes.vanished, ours, not_in: @mailbox.state)
       and lists_live_only_in(changes.appeared, @mailbox.state, not_in: ours)
+      and lists_reflagged(changes.reflagged, ours, old @flags, @mailbox.state, @flags)
   }
 
   // What has been merged stays counted, so it's never read again.
@@ -70,6 +84,7 @@ pub fn Host.receive(edit self, message: Message, sender: State, sender_flags: Fl
 
   claim meets_r12(@mailbox.state) and holds_version(@mailbox.state, sender, @merged)
   claim grew_into(ours, @mailbox.state) and are_true_of(@refusals, @mailbox, sender)
+  claim are_in_step(@flags, sender_flags) and knows_all_of(@flags, old @flags)
   claim @mailbox.max_uid == old @mailbox.max_uid and @is_up == old @is_up
 
   if @refusals.rule_out(@mailbox.state, message.version) {
