@@ -1,7 +1,7 @@
 // The two nodes and the network between them, and the answer to each event.
 import ./changes { Changes, lists_live_only_in, lists_reflagged }
 import ./events { Event, Flag, Node, Selection }
-import ./flags { Flags, are_in_step }
+import ./flags { Flags, are_in_step, is_union_of, knows_all_of, turns }
 import ./host { Host, Message, has_flags_from, holds_version, was_sent_from }
 import ./mailbox { Mailbox, merges_to, overflows }
 import ./promises { growth_keeps_names, keeps_names }
@@ -52,6 +52,59 @@ spec fn may_change(cluster: Cluster, event: Event, node: Node) -> Bool {
   }
 }
 
+// The event changes flags at the node, if it does anything.
+spec fn may_change_flags(cluster: Cluster, event: Event, node: Node) -> Bool {
+  match event {
+    :flag(at, _, _) | :unflag(at, _, _) => at == node and cluster.host(node).is_up
+    :recv(_) => may_change(cluster, event, node)
+    else => false
+  }
+}
+
+spec fn selects(uids: Selection, uid: Uid) -> Bool {
+  match uids {
+    :one(only) => uid == only
+    :range(low, high) => low <= uid <= high
+  }
+}
+
+// The message is live at one of the UIDs.
+spec fn is_selected(state: State, uids: Selection, id: Id) -> Bool {
+  any uid: Uid { selects(uids, uid) and state.resolve(uid) == :live(id) }
+}
+
+// R14: the node has made a new setting of the flag on each selected message, or cancelled all that
+// it knew of, and has done nothing else.
+spec fn has_turned(before: Host, after: Flags, uids: Selection, flag: Flag, on: Bool) -> Bool {
+  before.flags.own.is_prefix_of(after.own)
+    and after.heard == before.flags.heard
+    and (every at in before.flags.own.size..after.own.size {
+      action = after.own[at]
+      is_selected(before.mailbox.state, uids, action.id)
+        and turns(action, action.id, flag, on)
+        and action.heard_count == before.flags.heard.size
+    })
+    and every id: Id {
+      if is_selected(before.mailbox.state, uids, id) {
+        any at in before.flags.own.size..after.own.size { after.own[at].id == id }
+      }
+    }
+}
+
+// What that means to a client: it takes effect, and touches no other flag and no other message.
+spec fn shows_turned(before: Host, after: Flags, uids: Selection, flag: Flag, on: Bool) -> Bool {
+  every id: Id {
+    every other: Flag {
+      after.is_on(id, other)
+        == if other == flag and is_selected(before.mailbox.state, uids, id) {
+          on
+        } else {
+          before.flags.is_on(id, other)
+        }
+    }
+  }
+}
+
 // The lines are the answer of R8 and R16 to a merge that took the node from `before` to `after`.
 spec fn announces(lines: [Text], node: Node, number: Int, before: Host, after: Host) -> Bool {
   any changes: Changes {
@@ -95,6 +148,7 @@ pub fn Cluster.handle(edit self, event: Event) -> List<Text> {
       and @in_flight.get(@sent_count) is some(message)
       and message.sender == node
       and identical(message.whole, state_at(before, node))
+      and identical(message.whole_flags, before.host(node).flags)
   } else {
     @sent_count == before.sent_count
   }
@@ -108,16 +162,18 @@ pub fn Cluster.handle(edit self, event: Event) -> List<Text> {
     }
   }
 
-  // R9 and R10: a message that gets through is merged whole, or else is refused by R7.
+  // R9, R10 and R15: a message that gets through is merged whole, or else is refused by R7.
   claim if event is :recv(number)
       and before.in_flight.get(number) is some(message)
       and arrives(before, number) {
     node = peer_of(message.sender)
     ours = before.host(node).mailbox
     (merges_to(state_at(self, node), ours.state, message.whole, ours.max_uid)
+        and is_union_of(@host(node).flags, before.host(node).flags, message.whole_flags)
         and announces(result, node, number, before.host(node), @host(node)))
       or (overflows(ours.state, message.whole, ours.max_uid)
         and identical(@host(node).mailbox, ours)
+        and identical(@host(node).flags, before.host(node).flags)
         and result == ["{node.label} overflow {number}"])
   }
 
@@ -138,7 +194,7 @@ pub fn Cluster.handle(edit self, event: Event) -> List<Text> {
   }
 
   // R1 and R11: only a node's own deliveries, expunges and merges change its mailbox, and only
-  // while it's up. So a crash loses nothing.
+  // while it's up. So a crash loses nothing, and no event about flags touches the mail (P10).
   claim every node: Node {
     may_change(before, event, node) or identical(@host(node).mailbox, before.host(node).mailbox)
   }
@@ -178,6 +234,21 @@ pub fn Cluster.handle(edit self, event: Event) -> List<Text> {
       and state_at(before, node).resolve(uid) is :live(id) {
     result == ["{node.label} expunged {uid} {id}"] and state_at(self, node).expunged.has(id)
   }
+
+  // R14: `flag` and `unflag` act on just the mail that's live at the UIDs that they select.
+  claim if event is :flag(node, uids, flag) | :unflag(node, uids, flag)
+      and before.host(node).is_up {
+    turns_on = event is :flag(_, _, _)
+    has_turned(before.host(node), @host(node).flags, uids, flag, on: turns_on)
+      and shows_turned(before.host(node), @host(node).flags, uids, flag, on: turns_on)
+  }
+
+  // R13 and R15: only those and its merges change a node's flags, and it forgets no action.
+  claim every node: Node {
+    may_change_flags(before, event, node) or identical(@host(node).flags, before.host(node).flags)
+  }
+
+  claim every node: Node { knows_all_of(@host(node).flags, before.host(node).flags) }
 
   // The maximum stays as it was given.
   claim every node: Node {
@@ -257,13 +328,25 @@ fn Cluster.expunge(edit self, node: Node, uid: Uid) -> Text {
 }
 
 fn Cluster.turn(edit self, node: Node, uids: Selection, flag: Flag, turns_on: Bool) -> List<Text> {
+  claim has_turned((old self).host(node), @host(node).flags, uids, flag, on: turns_on)
+  claim shows_turned((old self).host(node), @host(node).flags, uids, flag, on: turns_on)
+
   live = @selected(node, uids)
-  for made in live { @host(node).flags.turn(made.id, flag, turns_on) }
+  prove every id: Id {
+    is_selected(state_at(self, node), uids, id) == any made in live { made.id == id }
+  }
+
+  @host(node).flags.turn_each(live, flag, turns_on)
   @list_flags(node, uids, live)
 }
 
 // Those of the UIDs that are live at the node, ascending.
 fn Cluster.selected(self, node: Node, uids: Selection) -> List<Claim> {
+  claim every made: Claim {
+    result.has(made)
+      == (selects(uids, made.uid) and state_at(self, node).resolve(made.uid) == :live(made.id))
+  }
+
   state = @host(node).mailbox.state
   match uids {
     :one(uid) => state.live_between(uid, uid)

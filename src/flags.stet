@@ -4,7 +4,7 @@
 // A node knows all its own actions, and the first so many of the other node's. So one count says
 // which of the other node's settings an `unflag` knew of, and cancels.
 import ./events { Flag }
-import ./state { Id }
+import ./state { Claim, Id }
 
 // A `flag` or an `unflag` of one message, at a node that had merged `heard_count` of the other's.
 pub data Action { id: Id, flag: Flag, turns_on: Bool, heard_count: Size }
@@ -133,6 +133,49 @@ pub fn Flags.turn(edit self, id: Id, flag: Flag, turns_on: Bool) {
     @on.get_or_insert(id, Map()).set(flag, @own.size)
   } else if edit @on.get(id) is some(flags) {
     flags.swap_remove(flag)
+  }
+}
+
+// The same for each of the claims' messages.
+pub fn Flags.turn_each(edit self, mail: [Claim], flag: Flag, turns_on: Bool) {
+  spec before = old self
+  claim @heard == before.heard
+  claim @own
+    == before.own
+      + mail.map(made => Action { id: made.id, flag, turns_on, heard_count: before.heard_count })
+  claim every id: Id {
+    every other: Flag {
+      @is_on(id, other)
+        == if other == flag and mail.any(made => made.id == id) {
+          turns_on
+        } else {
+          before.is_on(id, other)
+        }
+    }
+  }
+
+  for at, done in mail {
+    invariant @heard == before.heard
+    invariant @own
+      == before.own + mail[..at].map(made => Action {
+        id: made.id,
+        flag,
+        turns_on,
+        heard_count: before.heard_count,
+      })
+
+    invariant every id: Id {
+      every other: Flag {
+        @is_on(id, other)
+          == if other == flag and mail[..at].any(made => made.id == id) {
+            turns_on
+          } else {
+            before.is_on(id, other)
+          }
+      }
+    }
+
+    @turn(done.id, flag, turns_on)
   }
 }
 
