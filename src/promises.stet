@@ -1,4 +1,6 @@
 // The promises that compare two moments of a run, or two merges.
+import ./events { Flag }
+import ./flags { Flags, agree_on, are_in_step, is_union_of, knows_all_of, stands, turns }
 import ./homeless { are_homeless_in_order, is_homeless }
 import ./mailbox { is_merge_of, merges_to, overflows }
 import ./state { Id, State, Uid, grew_into, has_no_gaps, has_rival, is_claimed, is_settled, knows }
@@ -94,4 +96,57 @@ pub proof fn merge_gives_the_larger(merged: State, larger: State, smaller: State
   } by {
     if movers.size > 0 { prove movers.has(movers[0]) }
   }
+}
+
+// Each event adds to the actions on flags that a node knows, so any number of events does.
+pub proof fn knowledge_adds_up(first: Flags, second: Flags, third: Flags) {
+  require knows_all_of(second, first), knows_all_of(third, second)
+  claim knows_all_of(third, first)
+}
+
+// Between the two moments, the node made such a `flag` or `unflag`, or first merged one.
+spec fn has_learned_of(earlier: Flags, later: Flags, id: Id, flag: Flag, on: Bool) -> Bool {
+  (any at in earlier.own.size..later.own.size { turns(later.own[at], id, flag, on) })
+    or any at in earlier.heard.size..later.heard.size { turns(later.heard[at], id, flag, on) }
+}
+
+// P8, between any two moments at one node. A flag only goes off by an `unflag` that's new to the
+// node, and only comes on by a setting that is. So no late or repeated message undoes either.
+pub proof fn only_news_turns_a_flag(earlier: Flags, later: Flags, id: Id, flag: Flag) {
+  require knows_all_of(later, earlier), later.is_on(id, flag) != earlier.is_on(id, flag)
+  claim has_learned_of(earlier, later, id, flag, on: later.is_on(id, flag))
+}
+
+// P8: a setting keeps its flag on at the node that made it, until that node clears it or merges an
+// `unflag` that was made after the other had heard of the setting.
+pub proof fn setting_outlasts_unaware_clears(flags: Flags, at: Int, id: Id, flag: Flag) {
+  require 0 <= at < flags.own.size, turns(flags.own[at], id, flag, on: true)
+  claim flags.is_on(id, flag)
+    or flags.own[at..].any(action => turns(action, id, flag, on: false))
+    or flags.heard.any(action => turns(action, id, flag, on: false) and action.heard_count > at)
+}
+
+// P8: a setting that a node knows as cancelled never stands there again, whichever node made it.
+pub proof fn cleared_setting_stays_cleared(
+  earlier: Flags,
+  later: Flags,
+  at: Int,
+  id: Id,
+  flag: Flag,
+) {
+  require knows_all_of(later, earlier)
+  claim if at < earlier.own.size and stands(later.own, later.heard, at, id, flag) {
+    stands(earlier.own, earlier.heard, at, id, flag)
+  }
+
+  claim if at < earlier.heard.size and stands(later.heard, later.own, at, id, flag) {
+    stands(earlier.heard, earlier.own, at, id, flag)
+  }
+}
+
+// The heart of P9. If B merges A's fresh state, and then A merges B's, each message has the same
+// flags at both.
+pub proof fn exchange_evens_flags(a: Flags, b: Flags, a_after: Flags, b_after: Flags, id: Id) {
+  require are_in_step(a, b), is_union_of(b_after, b, a), is_union_of(a_after, a, b_after)
+  claim agree_on(a_after, b_after, id)
 }
