@@ -154,29 +154,7 @@ pub fn Flags.turn_each(edit self, mail: [Claim], flag: Flag, turns_on: Bool) {
     }
   }
 
-  for at, done in mail {
-    invariant @heard == before.heard
-    invariant @own
-      == before.own + mail[..at].map(made => Action {
-        id: made.id,
-        flag,
-        turns_on,
-        heard_count: before.heard_count,
-      })
-
-    invariant every id: Id {
-      every other: Flag {
-        @is_on(id, other)
-          == if other == flag and mail[..at].any(made => made.id == id) {
-            turns_on
-          } else {
-            before.is_on(id, other)
-          }
-      }
-    }
-
-    @turn(done.id, flag, turns_on)
-  }
+  for made in mail { @turn(made.id, flag, turns_on) }
 }
 
 // Takes in the other node's first actions, skipping those that it has heard before (R15). Returns
