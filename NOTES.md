@@ -16,6 +16,9 @@ None.
    my setting. A cleared setting never comes back, however late or often a sync arrives (P8).
 8. After the exchange of rule 6, both nodes show the same flags (P9).
 9. Flags never change which mail is live, or at which UID (P10).
+10. While my message is live, one `follow` finds it from any UID at which I've seen it at that node. It
+    never leads me to the other mail that claimed that UID (P11, R18).
+11. `follow` changes nothing (P12).
 
 ## Other rules that a user would notice
 - Only a line feed ends a line, and only spaces part words. So an event with a tab, a carriage return or
