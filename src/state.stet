@@ -16,7 +16,8 @@ pub type Resolution = unclaimed | retired | gone | live(Id)
 // items in the order of adding, so the state at that moment can always be read back.
 pub data Version { claim_count: Size = 0, expunged_count: Size = 0 }
 
-type Claimants = one(Id) | several
+// Of several, it keeps the one that came first, which is the mail that the UID used to name (R18).
+type Claimants = one(Id) | several(first: Id)
 
 // Of the UIDs that one identifier claims, the highest, and those that no other identifier claims.
 type Holdings { highest: Uid, uncontested: Set<Uid> = Set() }
@@ -36,12 +37,12 @@ pub type State {
   claim @highest == 0 or any made in @claims { made.uid == @highest }
   // `claimants` agrees with the claims.
   claim every made in @claims {
-    @claimants.get(made.uid) is some(found) and (found is :several or found == :one(made.id))
+    @claimants.get(made.uid) is some(found) and (found is :several(_) or found == :one(made.id))
   }
   claim every uid, found in @claimants {
     match found {
       :one(id) => @claims.has(Claim { uid, id })
-      :several => is_contested(@claims, uid)
+      :several(_) => is_contested(@claims, uid)
     }
   }
   // So does `holdings`.
@@ -61,7 +62,7 @@ pub type State {
   claim every uid: Uid {
     @live_uids.has(uid) == (@claimants.get(uid) is some(:one(id)) and not @expunged.has(id))
   }
-  claim @retired_count == @claimants.values().count(found => found is :several)
+  claim @retired_count == @claimants.values().count(found => found is :several(_))
   // Both sets only grow, at their ends, which is what lets a Version stand for an earlier state.
   claim every method { grew_into(old self, self) }
 
@@ -187,9 +188,19 @@ pub fn State.resolve(self, uid: Uid) -> Resolution {
 
   match @claimants.get(uid) {
     none => :unclaimed
-    some(:several) => :retired
+    some(:several(_)) => :retired
     some(:one(id)) => if @expunged.has(id) { :gone } else { :live(id) }
   }
+}
+
+// R18: where a retired UID's mail is live now. It's none if the UID isn't retired, or if that mail
+// is expunged.
+pub fn State.moved_to(self, uid: Uid) -> Claim? {
+  proved require is_settled(self)
+
+  some(:several(id)) = @claimants.get(uid) else return none
+  if @expunged.has(id) { return none }
+  Claim { uid: @uncontested_uids(id)[0], id }
 }
 
 // The live UIDs, ascending, each with the identifier that it names. It doesn't visit the others.
@@ -254,7 +265,7 @@ pub fn State.is_claimed_by_other(self, uid: Uid, id: Id) -> Bool {
   match @claimants.get(uid) {
     none => false
     some(:one(claimant)) => claimant != id
-    some(:several) => true
+    some(:several(_)) => true
   }
 }
 
@@ -322,11 +333,11 @@ pub fn State.add_claim(edit self, made: Claim) {
     }
     some(:one(rival)) => {
       @holdings[rival].uncontested.swap_remove(made.uid)
-      @claimants[made.uid] = :several
+      @claimants[made.uid] = :several(rival)
       @live_uids.swap_remove(made.uid)
       @retired_count += 1
     }
-    some(:several) => {}
+    some(:several(_)) => {}
   }
 }
 

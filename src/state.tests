@@ -39,6 +39,22 @@ test "an identifier's UIDs are found whatever order its claims came in" {
   expect state.highest_of("d") == 0 and state.uncontested_uids("d").is_empty()
 }
 
+test "a retired UID leads to its first claimant's live UID, whichever sorts or moves first" {
+  (first, second) = each(("m", "n"), ("n", "m"))
+  state = state_of([(1, first), (1, second), (1, "z"), (2, "m"), (3, "n")], expunged: ["z"])
+  expect state.moved_to(1) == Claim { uid: if first == "m" { 2 } else { 3 }, id: first }
+}
+
+test "mail that has moved twice is found from both of its old UIDs" {
+  state = state_of([(1, "m"), (1, "x"), (2, "m"), (2, "y"), (3, "m")], expunged: ["x", "y"])
+  expect state.moved_to(each(1, 2)) == Claim { uid: 3, id: "m" }
+}
+
+test "only a retired UID whose own mail is live has moved" {
+  state = state_of([(1, "m"), (1, "n"), (2, "m"), (3, "n")], expunged: ["m"])
+  expect state.moved_to(each(1, 2, 3, 4)) is none
+}
+
 test "an earlier version can be read back, in whole or in part" {
   var state = state_of([(1, "a")])
   first = state.version()
