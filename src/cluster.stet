@@ -6,7 +6,9 @@ import ./host { Host, Message, has_flags_from, holds_version, was_sent_from }
 import ./mailbox { Mailbox, merges_to, overflows }
 import ./promises { growth_keeps_names, keeps_names }
 import ./refusals { are_true_of }
-import ./state { Claim, Id, Resolution, State, Uid, grew_into, has_no_gaps, knows, meets_r12 }
+import ./state {
+  Claim, Id, Resolution, State, Uid, grew_into, has_no_gaps, is_settled, knows, meets_r12,
+}
 
 pub type Cluster {
   a: Host,
@@ -265,6 +267,7 @@ pub fn Cluster.handle(edit self, event: Event) -> List<Text> {
     :deliver(node, id) => [@deliver(node, id)]
     :expunge(node, uid) => [@expunge(node, uid)]
     :fetch(node, uid) => [describe(node, uid, @host(node).mailbox.state.resolve(uid))]
+    :follow(node, uid) => [follow(node, uid, @host(node).mailbox.state)]
     :show(node) => show(node, @host(node).mailbox.state)
     :flag(node, uids, flag) => @turn(node, uids, flag, turns_on: true)
     :unflag(node, uids, flag) => @turn(node, uids, flag, turns_on: false)
@@ -293,7 +296,7 @@ pub fn Cluster.handle(edit self, event: Event) -> List<Text> {
 // The node that has to be up for the event. `recv` has its own order of checks (R10).
 fn node_needed_by(event: Event) -> Node? {
   match event {
-    :deliver(node, _) | :expunge(node, _) | :fetch(node, _) => node
+    :deliver(node, _) | :expunge(node, _) | :fetch(node, _) | :follow(node, _) => node
     :flag(node, _, _) | :unflag(node, _, _) | :flags(node, _) => node
     :with(node, _) | :without(node, _) => node
     :show(node) | :sync(node) | :crash(node) => node
@@ -429,6 +432,13 @@ fn describe(node: Node, uid: Uid, found: Resolution) -> Text {
     :gone => "{node.label} gone {uid}"
     :live(id) => "{node.label} uid {uid} {id}"
   }
+}
+
+fn follow(node: Node, uid: Uid, state: State) -> Text {
+  proved require is_settled(state)
+
+  home = state.moved_to(uid) else return describe(node, uid, state.resolve(uid))
+  "{node.label} moved {uid} {home.uid} {home.id}"
 }
 
 fn show(node: Node, state: State) -> List<Text> {

@@ -165,3 +165,32 @@ test "a merge prints nothing for a flag that ends as it began" {
     ("recv 2", "B merged 2"),
   ])
 }
+
+test "each node follows its own mail from a retired UID, and never the other claimant" {
+  expect_answers([
+    ("deliver A m", "A uid 1 m"),
+    ("deliver B n", "B uid 1 n"),
+    ("sync A", "A sent 1"),
+    ("recv 1", "B merged 1; B vanish 1 n; B uid 2 m; B uid 3 n"),
+    ("sync B", "B sent 2"),
+    ("recv 2", "A merged 2; A vanish 1 m; A uid 2 m; A uid 3 n"),
+    ("follow A 1", "A moved 1 2 m"),
+    ("follow B 1", "B moved 1 3 n"),
+    ("expunge B 2", "B expunged 2 m"),
+    ("sync B", "B sent 3"),
+    ("recv 3", "A merged 3; A vanish 2 m"),
+    ("follow A 1", "A retired 1"),
+    ("follow B 1", "B moved 1 3 n"),
+  ])
+}
+
+test "a UID that was gone before it collided doesn't lead to the other claimant" {
+  expect_answers([
+    ("deliver A m", "A uid 1 m"),
+    ("expunge A 1", "A expunged 1 m"),
+    ("deliver B n", "B uid 1 n"),
+    ("sync B", "B sent 1"),
+    ("recv 1", "A merged 1; A uid 2 n"),
+    ("follow A 1", "A retired 1"),
+  ])
+}

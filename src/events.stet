@@ -20,6 +20,7 @@ pub type Event =
   | deliver(Node, Id)
   | expunge(Node, Uid)
   | fetch(Node, Uid)
+  | follow(Node, Uid)
   | show(Node)
   | flag(Node, Selection, Flag)
   | unflag(Node, Selection, Flag)
@@ -44,6 +45,7 @@ table Kind | operands: Int {
   deliver  | 2
   expunge  | 2
   fetch    | 2
+  follow   | 2
   show     | 1
   flag     | 3
   unflag   | 3
@@ -92,6 +94,7 @@ fn event_of(kind: Kind, words: [[u8]]) -> Event? {
     :deliver => :deliver(try parse_node(words[0]), try parse_id(words[1]))
     :expunge => :expunge(try parse_node(words[0]), try parse_number(words[1]))
     :fetch => :fetch(try parse_node(words[0]), try parse_number(words[1]))
+    :follow => :follow(try parse_node(words[0]), try parse_number(words[1]))
     :show => :show(try parse_node(words[0]))
     :flag =>
       :flag(try parse_node(words[0]), try parse_selection(words[1]), try parse_flag(words[2]))

@@ -2,6 +2,7 @@ test "each event is read" {
   expect parse_line("deliver A aZ09-._") == :deliver(:a, "aZ09-._")
   expect parse_line("expunge B 1") == :expunge(:b, 1)
   expect parse_line("fetch A 4294967295") == :fetch(:a, 4_294_967_295)
+  expect parse_line("follow B 4294967295") == :follow(:b, 4_294_967_295)
   expect parse_line("show B") == :show(:b)
   expect parse_line("flag A 1 x") == :flag(:a, :one(1), "x")
   expect parse_line("unflag B 2:3 x") == :unflag(:b, :range(2, 3), "x")
@@ -38,7 +39,9 @@ test "the name is checked first, then the number of words, then their form" {
 test "a number is from 1 to 4294967295, with no sign or leading zero" {
   number =
     each("0", "01", "+1", "-1", "1.0", "1_0", "1e3", "x", "4294967296", "18446744073709551617")
-  expect parse_line("{each("fetch A", "expunge A", "recv", "drop")} {number}") fails :malformed
+  expect parse_line(
+    "{each("fetch A", "follow A", "expunge A", "recv", "drop")} {number}"
+  ) fails :malformed
 }
 
 test "an identifier has up to 64 ASCII letters, digits and marks" {
@@ -111,6 +114,7 @@ test "every event is refused with a word too few or too many, or with any one of
     "deliver A m",
     "expunge A 1",
     "fetch A 1",
+    "follow A 1",
     "show A",
     "flag A 1 x",
     "unflag A 1:2 x",

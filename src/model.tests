@@ -101,6 +101,7 @@ type Model {
   messages: List<(Text, Sets)?> = [],
   is_split: Bool = false,
   settings_made: Int = 0,
+  was_live: Map<(Text, Int), Text> = Map(),  // what each node's UIDs named before any of its merges
 }
 
 fn name_of(node: Node) -> Text {
@@ -126,6 +127,7 @@ fn Model.answer(edit self, event: Event) -> List<Text> {
     :deliver(node, _)
         | :expunge(node, _)
         | :fetch(node, _)
+        | :follow(node, _)
         | :show(node)
         | :flag(node, _, _)
         | :unflag(node, _, _)
@@ -160,6 +162,15 @@ fn Model.answer_at(edit self, n: Str, event: Event) -> List<Text> {
       if event is :fetch(_, _) { return ["{n} uid {uid} {id}"] }
       @sets[n].expunged.add(id)
       ["{n} expunged {uid} {id}"]
+    }
+    :follow(node, uid) => {
+      if sets.condition(uid) == "retired" {
+        for (now, id) in sets.live() {
+          if @was_live.get((n, uid)) == id { return ["{n} moved {uid} {now} {id}"] }
+        }
+      }
+
+      @answer_at(n, :fetch(node, uid))
     }
     :show(_) => {
       counts = ["live", "retired", "gone"].map(word => "{word} {sets.count(word)}").join(" ")
@@ -210,6 +221,7 @@ fn Model.receive(edit self, k: Int) -> List<Text> {
   before = earlier.live()
   @sets[n] = merged(@sets[n], theirs, @max_uid) else return ["{n} overflow {k}"]
   after = @sets[n].live()
+  for (uid, id) in before { @was_live[(n, uid)] = id }
 
   var lines: List<Text> = ["{n} merged {k}"]
   for (uid, id) in before {
@@ -258,6 +270,6 @@ test "the random runs reach every kind of answer" {
   var kinds = Set<Text>()
   for seed in 0..100 { kinds.extend(expect_same_answers(u64(seed))) }
   expect kinds.keys().sorted().join(" ")
-    == "crashed cut deleted down dropped expunged flags found full gone has heal live merged next "
-      + "none overflow restarted retired sent split uid up vanish"
+    == "crashed cut deleted down dropped expunged flags found full gone has heal live merged moved "
+      + "next none overflow restarted retired sent split uid up vanish"
 }

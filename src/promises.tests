@@ -32,7 +32,7 @@ test "P5: a UID never names two messages, and new ones are above all that were s
       [label, "uid" | "has" | "live" | "expunged" | "vanish", uid, id] =
         line.words().list() else continue
       expect named.get_or_insert((label, uid), id) == id
-      if line.starts_with("{label} uid") and event is not :fetch(_, _) {
+      if line.starts_with("{label} uid") and event is not :fetch(_, _) | :follow(_, _) {
         expect number_in(line, 2) >= next_uid(before, if label == "A" { :a } else { :b })
       }
     }

@@ -10,7 +10,8 @@ const ids: List<Text> = ["a", "A", "ab", "b", "-", ".", "_", "9", "10", "z", "m"
 const flags: List<Text> = ["\\seen", "\\seen", "\\seen", "$seen", "seen", "\\deleted", "_"]
 
 // Half of the runs have so few UIDs that they may run out. Identifiers repeat, as on a retry, and
-// messages are received late, twice or never. Events about flags come on top of the 80 others.
+// messages are received late, twice or never. Events about flags and `follow` come on top of the 80
+// others.
 pub fn random_run(seed: u64) -> Run {
   var rng = random.new(seed), events = List<Event>(), sent = 0
   max_uid = if rng.below(2) == 0 { highest_possible_uid } else { 1 + rng.below(16) }
@@ -36,6 +37,7 @@ pub fn random_run(seed: u64) -> Run {
     if event is :sync(_) { sent += 1 }
     events.push(event)
     if rng.below(3) > 0 { events.push(flag_event(edit rng, uids: 2 + step / 4)) }
+    if rng.below(4) == 0 { events.push(:follow(Node.all[rng.below(2)], uid)) }
   }
 
   Run { max_uid, events }
