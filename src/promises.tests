@@ -1,4 +1,4 @@
-// P5 to P10, judged from the answers alone, as a client would see them.
+// P5 to P12, judged from the answers alone, as a client would see them.
 import ./cluster { Cluster }
 import ./events { Event, Node }
 import ./runs { random_run }
@@ -158,5 +158,42 @@ test "P10: without the events about flags, every other line is the same" (seed: 
     }
 
     expect plain.handle(event) == lines.filter(line => not line[1..].starts_with(" flags "))
+  }
+}
+
+// Each UID that the node shows as live, and the message that it names.
+fn live_mail(cluster: Cluster, node: Node) -> List<(Int, Text)> {
+  shown(cluster, node)[1..].map(line => (number_in(line, 1), copy line.words().list()[2]))
+}
+
+test "P11: follow finds my message from any UID at which I've seen it, and no other mail" (
+  seed: u64,
+) {
+  run = random_run(seed)
+  node = Node.all[Int(seed % 2)]
+  var cluster = Cluster.new(run.max_uid), seen = Map<Int, Text>()
+  for event in run.events {
+    _ = cluster.handle(event)
+    live = live_mail(cluster, node)
+    for (uid, id) in live { seen[uid] = id }
+
+    var probe = copy cluster
+    _ = probe.handle(:restart(node))
+    for uid in 1..=next_uid(cluster, node) {
+      answer = probe.handle(:follow(node, uid))
+      match live.first_where(pair => seen.get(uid) == pair.1) {
+        some((now, id)) if now != uid => expect answer == ["{node.label} moved {uid} {now} {id}"]
+        else => expect answer == probe.handle(:fetch(node, uid))
+      }
+    }
+  }
+}
+
+test "P12: without follow, every other answer is the same" (seed: u64) {
+  run = random_run(seed)
+  var followed = Cluster.new(run.max_uid), plain = Cluster.new(run.max_uid)
+  for event in run.events + [:restart(:a), :restart(:b), :show(:a), :show(:b)] {
+    lines = followed.handle(event)
+    if event is not :follow(_, _) { expect plain.handle(event) == lines }
   }
 }
