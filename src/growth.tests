@@ -136,3 +136,14 @@ test "a few UIDs of a large mailbox can be flagged, and cleared by the other nod
     }
   }) succeeds
 }
+
+test "the oldest UID can be followed after every round, however often its mail has moved" {
+  set_time_limit(120s)
+  a = each_habits()
+  b = each_habits()
+  expect tasks.isolated(limits: cpu_for(spells: 1), () => {
+    var driver = Driver { cluster: Cluster.new(highest_possible_uid) }
+    _ = driver.deliver(:a)
+    driver.run_spell(a, b, asking: :follow(:a, 1))
+  }) succeeds
+}

@@ -100,6 +100,29 @@ awk 'BEGIN {
     print "A flags " 99999 + 2 * i " a" i " from-a\nA flags " 100000 + 2 * i " b" i " from-b"
 }' | cmp - last
 
+# Every UID collides, and each is then followed at both nodes.
+awk 'BEGIN {
+  for (i = 1; i <= 100000; i++) print "deliver A a" i "\ndeliver B b" i
+  print "sync A\nrecv 1\nsync B\nrecv 2"
+  for (i = 1; i <= 100000; i++) print "follow A " i "\nfollow B " i
+}' > in
+timeout 60 "$PROGRAM" < in > out
+tail -n 200000 out > last
+awk 'BEGIN {
+  for (i = 1; i <= 100000; i++)
+    print "A moved " i " " 99999 + 2 * i " a" i "\nB moved " i " " 100000 + 2 * i " b" i
+}' | cmp - last
+
+# One message moves in every round, and is then followed from each UID that it has had.
+awk 'BEGIN {
+  print "deliver B kept"
+  for (i = 1; i <= 200000; i++) print "deliver A m" i "\nexpunge A " i "\nsync A\nrecv " i
+  for (i = 1; i <= 200000; i++) print "follow B " i
+}' > in
+timeout 60 "$PROGRAM" < in > out
+tail -n 200000 out > last
+awk 'BEGIN { for (i = 1; i <= 200000; i++) print "B moved " i " 200001 kept" }' | cmp - last
+
 # A line may be any length.
 { printf 'show'; head -c 20000000 /dev/zero | tr '\0' ' '; printf 'A'; } > in
 "$PROGRAM" < in > out
