@@ -4,10 +4,11 @@ import ./events { Event, Flag, Node, Selection }
 import ./flags { Flags, are_in_step, is_union_of, knows_all_of, turns }
 import ./host { Host, Message, has_flags_from, holds_version, was_sent_from }
 import ./mailbox { Mailbox, merges_to, overflows }
-import ./promises { growth_keeps_names, keeps_names }
+import ./promises { growth_keeps_names, keeps_names, live_mail_stays_first }
 import ./refusals { are_true_of }
 import ./state {
-  Claim, Id, Resolution, State, Uid, grew_into, has_no_gaps, is_settled, knows, meets_r12,
+  Claim, Id, Resolution, State, Uid, grew_into, has_no_gaps, is_first_claimant, is_settled, knows,
+  meets_r12,
 }
 
 pub type Cluster {
@@ -134,6 +135,37 @@ spec fn spells(lines: [Text], node: Node, number: Int, changes: Changes, flags: 
     }
 }
 
+// The line is the answer to `follow`, for a client that has seen this message at the UID.
+spec fn leads_to(line: Str, node: Node, uid: Uid, id: Id, state: State) -> Bool {
+  if state.expunged.has(id) {
+    line
+      == if state.resolve(uid) is :retired {
+        "{node.label} retired {uid}"
+      } else {
+        "{node.label} gone {uid}"
+      }
+  } else {
+    any now: Uid {
+      state.resolve(now) == :live(id)
+        and line
+          == if now == uid {
+            "{node.label} uid {uid} {id}"
+          } else {
+            "{node.label} moved {uid} {now} {id}"
+          }
+    }
+  }
+}
+
+// That holds of whatever mail was live at the UID, at any moment up to now.
+spec fn finds_seen_mail(line: Str, node: Node, uid: Uid, state: State) -> Bool {
+  every earlier: State {
+    if grew_into(earlier, state) and earlier.resolve(uid) is :live(id) {
+      leads_to(line, node, uid, id, state)
+    }
+  }
+}
+
 pub fn Cluster.new(max_uid: Uid) -> Cluster {
   claim result.a.mailbox.max_uid == max_uid and result.b.mailbox.max_uid == max_uid
 
@@ -236,6 +268,15 @@ pub fn Cluster.handle(edit self, event: Event) -> List<Text> {
       and state_at(before, node).resolve(uid) is :live(id) {
     result == ["{node.label} expunged {uid} {id}"] and state_at(self, node).expunged.has(id)
   }
+
+  // P11 and R18: `follow` says where the mail that was once live at the UID is now, unless that's
+  // expunged. So it never leads a client to other mail.
+  claim if event is :follow(node, uid) and before.host(node).is_up {
+    result.size == 1 and finds_seen_mail(result[0], node, uid, state_at(before, node))
+  }
+
+  // P12
+  claim if event is :follow(_, _) { identical(self, before) }
 
   // R14: `flag` and `unflag` act on just the mail that's live at the UIDs that they select.
   claim if event is :flag(node, uids, flag) | :unflag(node, uids, flag)
@@ -436,6 +477,17 @@ fn describe(node: Node, uid: Uid, found: Resolution) -> Text {
 
 fn follow(node: Node, uid: Uid, state: State) -> Text {
   proved require is_settled(state)
+  claim finds_seen_mail(result, node, uid, state)
+
+  prove every earlier: State {
+    if grew_into(earlier, state) and earlier.resolve(uid) is :live(id) {
+      every other: Id { is_first_claimant(state.claims, uid, other) == (other == id) }
+    }
+  } by {
+    if grew_into(earlier, state) and earlier.resolve(uid) is :live(id) {
+      live_mail_stays_first(earlier, state, uid, id)
+    }
+  }
 
   home = state.moved_to(uid) else return describe(node, uid, state.resolve(uid))
   "{node.label} moved {uid} {home.uid} {home.id}"

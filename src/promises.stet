@@ -3,7 +3,10 @@ import ./events { Flag }
 import ./flags { Flags, agree_on, are_in_step, is_union_of, knows_all_of, stands, turns }
 import ./homeless { are_homeless_in_order, is_homeless }
 import ./mailbox { is_merge_of, merges_to, overflows }
-import ./state { Id, State, Uid, grew_into, has_no_gaps, has_rival, is_claimed, is_settled, knows }
+import ./state {
+  Id, State, Uid, grew_into, has_no_gaps, has_rival, is_claimed, is_first_claimant, is_settled,
+  knows,
+}
 
 part proofs/promises
 
@@ -35,6 +38,13 @@ pub proof fn growth_keeps_names(earlier: State, later: State) {
   } by {
     prove is_claimed(earlier, uid)
   }
+}
+
+// R18, between any two moments at one node. The mail that was live at a UID is its first claimant
+// from then on, and no other is.
+pub proof fn live_mail_stays_first(earlier: State, later: State, uid: Uid, id: Id) {
+  require grew_into(earlier, later), earlier.resolve(uid) == :live(id)
+  claim every other: Id { is_first_claimant(later.claims, uid, other) == (other == id) }
 }
 
 // `larger` has every claim and every expunge of `smaller`.

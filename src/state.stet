@@ -45,6 +45,9 @@ pub type State {
       :several(_) => is_contested(@claims, uid)
     }
   }
+  claim every uid, found in @claimants {
+    if found is :several(id) { is_first_claimant(@claims, uid, id) }
+  }
   // So does `holdings`.
   claim every made in @claims {
     @holdings.get(made.id) is some(held) and made.uid <= held.highest
@@ -85,6 +88,20 @@ pub spec fn has_rival(claims: Set<Claim>, uid: Int, id: Id) -> Bool {
 // The identifier claims the UID, and no other does.
 pub spec fn is_sole_claimant(claims: Set<Claim>, uid: Uid, id: Id) -> Bool {
   claims.has(Claim { uid, id }) and not has_rival(claims, uid, id)
+}
+
+// The identifier claims the UID, and its claim was added before any other on it.
+pub spec fn is_first_claimant(claims: Set<Claim>, uid: Uid, id: Id) -> Bool {
+  any at in 0..claims.size {
+    claims.keys()[at] == Claim { uid, id } and every i in 0..at { claims.keys()[i].uid != uid }
+  }
+}
+
+// Later claims don't change which came first.
+proof fn first_claimant_stays(earlier: Set<Claim>, later: Set<Claim>, uid: Uid, id: Id) {
+  require earlier.keys().is_prefix_of(later.keys())
+  require is_first_claimant(earlier, uid, id) or is_sole_claimant(earlier, uid, id)
+  claim is_first_claimant(later, uid, id)
 }
 
 pub spec fn knows(state: State, id: Id) -> Bool {
@@ -197,6 +214,15 @@ pub fn State.resolve(self, uid: Uid) -> Resolution {
 // is expunged.
 pub fn State.moved_to(self, uid: Uid) -> Claim? {
   proved require is_settled(self)
+  claim if result is some(home) {
+    @resolve(uid) is :retired
+      and is_first_claimant(@claims, uid, home.id)
+      and @resolve(home.uid) == :live(home.id)
+  }
+
+  claim if result is none and @resolve(uid) is :retired {
+    any id in @expunged { is_first_claimant(@claims, uid, id) }
+  }
 
   some(:several(id)) = @claimants.get(uid) else return none
   if @expunged.has(id) { return none }
@@ -338,6 +364,12 @@ pub fn State.add_claim(edit self, made: Claim) {
       @retired_count += 1
     }
     some(:several(_)) => {}
+  }
+
+  prove every uid, found in @claimants {
+    if found is :several(id) { is_first_claimant(@claims, uid, id) }
+  } by {
+    if found is :several(id) { first_claimant_stays(old @claims, @claims, uid, id) }
   }
 }
 

@@ -13,6 +13,10 @@ proof fn delivery_keeps_r12(before: State, after: State, added: Claim) {
 
   prove every made in before.claims { after.claims.has(made) }
   prove has_no_gaps(after)
+  prove every made in before.claims {
+    if has_rival(before.claims, made.uid, made.id) { has_rival(after.claims, made.uid, made.id) }
+  }
+
   prove has_no_doubles(after)
 }
 
