@@ -3,12 +3,13 @@
 Two nodes, A and B, keep one mailbox, and both go on accepting mail while the network between them is
 split. This program merges them afterwards, so that no mail is lost and neither node ever gives one
 IMAP UID to two messages. Until they merge, the two nodes may use the same UID for different mail. Each
-message keeps its flags, such as `\seen`, wherever a merge moves it. The program reads events from
-standard input, one a line, and answers each. SPEC.md has the events and the rules.
+message keeps its flags, such as `\seen`, wherever a merge moves it, and `follow` tells a client where
+that is. The program reads events from standard input, one a line, and answers each. SPEC.md has the
+events and the rules.
 
 `stet build` writes the program to tmp/main. `--max-uid N` lowers the highest usable UID.
 
-    $ printf 'deliver A m\ndeliver B n\nflag A 1 Work\nsync A\nrecv 1\n' | tmp/main
+    $ printf 'deliver A m\ndeliver B n\nflag A 1 Work\nsync A\nrecv 1\nfollow B 1\n' | tmp/main
     A uid 1 m
     B uid 1 n
     A flags 1 m work
@@ -18,6 +19,7 @@ standard input, one a line, and answers each. SPEC.md has the events and the rul
     B uid 2 m
     B uid 3 n
     B flags 2 m work
+    B moved 1 3 n
 
 A state only grows, so a message is kept as the sizes of the sender's sets at the sending, and a merge
 reads just the part that the receiver hasn't merged before. Half a million rounds of a delivery and a
@@ -32,9 +34,14 @@ is a count of them. 200,000 rounds with a flag added take under a second and 260
 `show` takes about 5 ms, and they take 15 to 25 ms, since they also look up each message's flags. The
 list is never pruned: each `flag` or `unflag` keeps about 90 bytes for each message that it acts on.
 
+A node remembers which mail each retired UID named there, so `follow` is a few lookups, however large the
+mailbox is and however often the mail has moved. Among a million messages it takes about 2 µs, and
+`fetch` about 1.5 µs.
+
 ## Limits
 - A client has to stay with one node, or else drop its cache. Until the nodes merge, `fetch A 1` and
-  `fetch B 1` can name different mail.
+  `fetch B 1` can name different mail, and after that `follow A 1` and `follow B 1` each lead to
+  that node's own.
 - `recv` and `drop` can't name a number above 4294967295. Later syncs still answer `sent`, but can
   never be received or dropped, so nothing new passes between the nodes from then on.
 
@@ -75,6 +82,10 @@ Of every event, whatever came before it (`Cluster` and `Cluster.handle`, which m
   knew at the sending, and a refused merge takes none. Nothing but `flag`, `unflag` and a merge changes
   the flags of an identifier, so a delivery, an expunge or a crash doesn't.
 - **P10**: no event about flags changes a mailbox, and what a merge does to one doesn't depend on flags.
+- **P11 and R18**: if a message was ever live at a UID at a node, then while that node is up, `follow` of
+  the UID there answers with that message and the UID at which it's live now. Once the node holds it as
+  expunged, the answer is `retired` or `gone`, by R3.
+- **P12**: `follow` changes nothing.
 - Handling an event always ends and never panics. That leaves out running out of memory, and
   `Cluster.sync`, whose count of messages ends at 2^56.
 
@@ -85,14 +96,16 @@ Of a node's flags at any two moments, and of two merges (src/promises.stet):
 - **P9**: if each node in turn merges the other's fresh state, each message has the same flags at both.
 
 The proofs begin at an event that has been read, and end at the lines that `handle` returns. Of those
-lines they cover the answers to `recv`, to an accepted delivery and to an expunge of a live UID, apart
-from the spelling of `A` and `B`, and the text of each flags line.
+lines they cover the answers to `recv`, to an accepted delivery, to an expunge of a live UID and to a
+`follow` of a UID that has been live, apart from the spelling of `A` and `B`, and the text of each flags
+line.
 
 ## What's only tested
 - The other answers, such as those to `fetch`, `show` and the five events about flags, and that new mail
   has no flags. Random runs are compared with a slow model of the spec that sends whole copies
   (src/model.tests), both directly and through main.
-- P5 to P10 as a client sees them in the answers, over random runs (src/promises.tests). The merges of P7
+- That `follow` answers as `fetch` does at a node that's down, and for a UID that was never live there.
+- P5 to P12 as a client sees them in the answers, over random runs (src/promises.tests). The merges of P7
   and P9 are proved, but not that they add up to the whole promise.
 - Reading arguments and lines, with ranges and the case of flags, printing, and the exit codes.
 - Large inputs (test/large.sh), and that the work keeps in step with the lines read and printed
