@@ -46,64 +46,67 @@ mailbox is and however often the mail has moved. Among a million messages it tak
   never be received or dropped, so nothing new passes between the nodes from then on.
 
 ## What's proved
-Of a state and a merge:
-- **P1** (`State.resolve`): a UID is live with a message exactly when that message claims it, no other
-  does, and it isn't expunged.
-- **P2** (`Mailbox.merge`): a merge is refused exactly when it needs a UID above the maximum, and then
-  changes nothing.
-- **P3** (`Mailbox.merge`, `homeless_in_order`): a merge gives exactly the union, with one more claim
-  for each homeless message, on the next UIDs in the order of R6.
-- **P4** (`Mailbox.merge`): after a merge, every message that either side claimed and neither expunged
-  has a live UID.
-- A mailbox's deliveries and expunges follow R4 and R5, and it has no UID above the maximum.
-- Two states have only one merge. If one includes the other, that merge is never refused and gives the
-  larger (src/promises.stet).
+The numbers are those of SPEC.md. The claims are on `Cluster.handle`, which main calls for each event, on
+`State` and `Mailbox`, and in src/promises.stet. They hold whatever events came before.
 
-Of every event, whatever came before it (`Cluster` and `Cluster.handle`, which main calls):
-- **R12**: a node's UIDs have no gaps, and each message that it knows and doesn't hold as expunged is
-  live there at exactly one UID.
-- **R9**: a `recv` is refused or merged just as if the message were a copy of the sender's whole state
-  at the sending, however late or often it comes. A message stays in flight until it's dropped.
-- **R8**: the answer to a merge lists exactly the UIDs that stop being live, and then exactly those that
-  become live, each in ascending order. A refused merge answers `overflow` and changes no mailbox.
-- **R16**: after those, it lists exactly the live UIDs whose flags differ from before, ascending.
-- **R10**: any other `recv` gets the first of `none`, `cut` and `down` that fits, and changes nothing.
-- **R1 and R11**: only a node's own deliveries, expunges and merges change its mailbox, and only while
-  it's up. A crash or a restart changes no mailbox and no message.
-- **P5, of what a UID resolves to at one node**: it never comes to name other mail or comes back to life, and one
-  that becomes live is above all that the node had.
-- **P6, of what a node holds**: new mail is accepted while the node is up and has a UID left, and is
-  then live at the UID in the answer. A node forgets no mail. Mail only becomes expunged by an `expunge`
-  of its UID there or by a message that holds it as expunged, and then it stays so.
-- **R14**: a flag is on exactly while the node knows a setting of it that no `unflag` it knows has
-  cancelled. At a node that's up, `flag` and `unflag` take effect on all the mail that's live at the UIDs
-  given, and touch no other flag and no other message.
-- **R13 and R15**: a merge unites the receiver's settings and cancellations with those that the sender
-  knew at the sending, and a refused merge takes none. Nothing but `flag`, `unflag` and a merge changes
-  the flags of an identifier, so a delivery, an expunge or a crash doesn't.
-- **P10**: no event about flags changes a mailbox, and what a merge does to one doesn't depend on flags.
-- **P11 and R18**: if a message was ever live at a UID at a node, then while that node is up, `follow` of
-  the UID there answers with that message and the UID at which it's live now. Once the node holds it as
-  expunged, the answer is `retired` or `gone`, by R3.
-- **P12**: `follow` changes nothing.
-- Handling an event always ends and never panics. That leaves out running out of memory, and
-  `Cluster.sync`, whose count of messages ends at 2^56.
+These rules are about what a node holds. What it prints is proved only where "Answers" says so.
 
-Of a node's flags at any two moments, and of two merges (src/promises.stet):
-- **P8**: a setting keeps its flag on at the node that made it, until that node clears it or merges an
-  `unflag` that knew of it. A setting that a node knows as cancelled never counts there again. A flag only
-  goes on or off by an action that's new to the node, so a late or repeated message undoes nothing.
-- **P9**: if each node in turn merges the other's fresh state, each message has the same flags at both.
+Mail:
+- A UID is live exactly when one message claims it, no other does, and that message isn't expunged (P1).
+- At one node, a UID never comes to name other mail, and never comes back to life. A UID that becomes
+  live is above all that the node had (P5).
+- A node's UIDs have no gaps, and none is above the maximum. Each message that it knows is live there at
+  exactly one UID, until it's expunged (R12).
+- New mail is accepted while the node is up and has a UID left, and gets the next one. A repeated
+  delivery changes nothing (R4, P6).
+- A node forgets no mail. Mail is only expunged by an `expunge` of its live UID there, or by merging a
+  sync that holds it as expunged. It then stays expunged (R5, P6).
+- Only a node's own deliveries, expunges and merges change its mailbox, and only while it's up (R1).
+- `crash` and `restart` change no mailbox, no flag and no sync in flight (R11). They only simulate a crash:
+  nothing is kept once the program itself ends.
+- `follow` changes nothing (P12).
 
-The proofs begin at an event that has been read, and end at the lines that `handle` returns. Of those
-lines they cover the answers to `recv`, to an accepted delivery, to an expunge of a live UID and to a
-`follow` of a UID that has been live, apart from the spelling of `A` and `B`, and the text of each flags
-line.
+Merges:
+- A sync stays in flight until it's dropped. However late or often it comes, it acts as a copy of the
+  sender's whole state at the sending (R9).
+- A merge is refused exactly when it needs a UID above the maximum, and then changes nothing (P2).
+- Otherwise it keeps all the claims and expunges of both sides. Mail that collisions have left with no UID
+  gets the next ones, in the order of R6, and nothing else is added (P3).
+- After a merge, every message that either side had and neither expunged has a live UID (P4).
+- A merge has only one possible outcome. If one side already has all the other's claims and expunges,
+  it's never refused, and gives that side's mailbox (part of P7).
+
+Flags:
+- A flag is on exactly while the node knows of a setting of it, and of no `unflag` that cancelled that
+  setting. An `unflag` cancels just the settings that its node knew of (R14).
+- At a node that's up, `flag` and `unflag` act on all the mail that's live at the UIDs given. They touch
+  no other flag and no other message (R14).
+- A merge adds the settings and cancellations that the sender knew at the sending, and a refused merge
+  adds none. Nothing but `flag`, `unflag` and a merge changes a message's flags (R13, R15).
+- A setting that a node knows as cancelled never counts there again, and a sync that brings nothing new
+  changes no flag (P8). But a late sync can turn a cleared flag back on, if it brings a setting that the
+  `unflag` didn't know of.
+- If each node in turn merges the other's fresh sync, with no change in between, each message has the
+  same flags at both (part of P9).
+- Flags never change which mail is live, or at which UID (P10).
+
+Answers:
+- An accepted delivery gives the mail's live UID, and an `expunge` of a live UID names the mail removed.
+- A merge lists exactly the UIDs that stop being live, and then exactly those that become live, each in
+  ascending order (R8). Then comes one flags line for each live UID whose flags differ from before (R16).
+  What a flags line says is only tested.
+- A refused merge answers `overflow`. A `recv` that can't get through answers the first of `none`, `cut`
+  and `down` that fits, and changes nothing (R10).
+- At a node that's up, `follow` of a UID that was ever live there names that same message, and the UID
+  at which it's live now. Once it's expunged there, the answer is `retired` or `gone` (P11, R18).
+
+Handling an event always ends and never panics, unless memory runs out or the syncs reach 2^56.
 
 ## What's only tested
-- The other answers, such as those to `fetch`, `show` and the five events about flags, and that new mail
-  has no flags. Random runs are compared with a slow model of the spec that sends whole copies
-  (src/model.tests), both directly and through main.
+- All other answers, such as those to `fetch`, `show` and the five events about flags. So is the text of
+  every flags line, the `A` or `B` that begins an answer, and that new mail has no flags. Random runs are
+  compared with a slow model of the spec that sends whole copies (src/model.tests), both directly and
+  through main.
 - That `follow` answers as `fetch` does at a node that's down, and for a UID that was never live there.
 - P5 to P12 as a client sees them in the answers, over random runs (src/promises.tests). The merges of P7
   and P9 are proved, but not that they add up to the whole promise.
