@@ -1,9 +1,11 @@
 // These tests run the real main on a simulated machine.
 import random
+import system { FakeDisk }
+import tasks
 import server/scenarios { CommandResult, becomes_true, run_command, start_command }
 import ./events { Event, Selection }
 import ./model { model_output }
-import ./runs { random_run }
+import ./runs { Run, random_run }
 
 fn with_tool(scene: fn()) { scenarios.run(main, autostart: false, scene) }
 
@@ -270,6 +272,85 @@ test "a random run prints the model's answers, up to a bad line" (seed: u64) wit
     expect run_command(arguments, input) == CommandResult { stdout }
     expect run_command(arguments, input: concat([input, "fetch A 0\nheal\n"]))
       == refusal("line {bad_line}: malformed", stdout)
+  })
+}
+
+// The run's input, in pieces that each complete one more event, and may stop anywhere in the next.
+// The last line may lack its line feed.
+fn pieces_of(run: Run, seed: u64) -> Deque<List<u8>> {
+  var rng = random.new(seed), pieces = Deque<List<u8>>(), piece = List<u8>()
+  for at, event in run.events {
+    lines = untidy_input([event], seed +% u64(at))
+    cut = if at == 0 { 0 } else { rng.below(lines.size) }
+    if at > 0 { pieces.push_back(concat([piece, lines[..cut]])) }
+    piece = copy lines[cut..]
+  }
+
+  piece.truncate(piece.size - rng.below(2))
+  pieces.push_back(piece)
+  pieces
+}
+
+// Standard input after `< events`, whether it's read in order or opened as a file.
+type Redirected { at: Size = 0 }
+
+fn events_file() -> io.File {
+  io.open("events") catch _ { panic("the test has made the file") }
+}
+
+Redirected is Stdin {
+  fn read_into(edit self, edit into: [u8]) -> Stdin.read_into {
+    count = events_file().read_at(@at, edit into) catch e { return :failed(e.reason) }
+    @at += count
+    if count == 0 { :closed } else { :ok(count) }
+  }
+
+  fn read(edit self, max_bytes: Int) -> Stdin.read {
+    var chunk = List.filled(max_bytes, u8(0))
+    match @read_into(edit chunk) {
+      :ok(count) => :ok(copy chunk[..count])
+      :failed(reason) => :failed(reason)
+      else => :closed
+    }
+  }
+
+  fn open_file(self) -> Stdin.open_file { :ok(events_file().into_handle()) }
+
+  fn stat_file(self) -> Stdin.stat_file {
+    :ok(events_file().stat() catch _ { return :stream })
+  }
+}
+
+test "a file whose writer stays ahead gets the model's answers, however it grows" (seed: u64)
+    with Fs, Disk, FileInfo, FileControl = FakeDisk.new(), Stdin = Redirected {} {
+  run = random_run(seed)
+  var pieces = pieces_of(run, seed), output = List<u8>()
+  file = io.open_to_write("events")
+  file.add(pieces.pop_front() else panic("a run has events"))
+  complaint = answer_events(run.max_uid, answer => {
+    output.extend(answer)
+    if pieces.pop_front() is some(piece) { file.add(piece) }
+  })
+
+  expect complaint is none
+  expect output.utf8() == model_output(run)
+}
+
+test "a pipe gets the model's answers, however its bytes are divided" (seed: u64) with scenarios {
+  run = random_run(seed)
+  with_tool(() => {
+    process = start_command("--max-uid {run.max_uid}")
+    var rng = random.new(seed)
+    for piece in pieces_of(run, seed) {
+      for part in piece.chunks(1 + rng.below(piece.size)) {
+        process.type_bytes(part)
+        _ = tasks.sleep(1ms)
+      }
+    }
+
+    process.close_input()
+    expect process.wait_for_exit(1m) == 0
+    expect process.stdout() == model_output(run)
   })
 }
 
