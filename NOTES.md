@@ -19,6 +19,8 @@ None.
 10. While my message is live, one `follow` finds it from any UID at which I've seen it at that node. It
     never leads me to the other mail that claimed that UID (P11, R18).
 11. `follow` changes nothing (P12).
+12. The same bytes give the same answers, from a file or a pipe, however they're divided as they arrive
+    (P13).
 
 ## Other rules that a user would notice
 - Only a line feed ends a line, and only spaces part words. So an event with a tab, a carriage return or
@@ -26,5 +28,6 @@ None.
 - A comment may hold any bytes, even ones that aren't UTF-8.
 - `--help` and `--max-uid=N` are malformed arguments, like any other.
 - If standard input can't be read, the program prints `can't read the input: …` and exits with 2.
+  So it does if a file is cut short before all that it held was read. The half line at the cut isn't run.
 - If the output goes to a pipe and its reader leaves, the program ends with 141. If output is lost
   otherwise, it stops, prints `can't write the output: …` and exits with 101, even if a later line is bad.

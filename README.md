@@ -39,6 +39,10 @@ mailbox is and however often the mail has moved. Among a million messages it tak
 `fetch` about 1.5 µs.
 
 ## Limits
+- A live feed needs a pipe. What's added to a file during the run is read, but the program doesn't wait
+  for a file to grow: the input ends as soon as a read finds nothing more. A last line without its line
+  feed is still an event, so a program that catches up with the writer can run half a line, such as
+  `expunge A 1` for `expunge A 123`. So can one whose pipe's writer dies within a line.
 - A client has to stay with one node, or else drop its cache. Until the nodes merge, `fetch A 1` and
   `fetch B 1` can name different mail, and after that `follow A 1` and `follow B 1` each lead to
   that node's own.
@@ -111,6 +115,8 @@ Handling an event always ends and never panics, unless memory runs out or the sy
 - P5 to P12 as a client sees them in the answers, over random runs (src/promises.tests). The merges of P7
   and P9 are proved, but not that they add up to the whole promise.
 - Reading arguments and lines, with ranges and the case of flags, printing, and the exit codes.
+- That the same bytes get the same answers from a growing file or a pipe, however they're divided (P13),
+  and that a file that's cut short is an error (src/main.tests, test/changing_input.sh).
 - Large inputs (test/large.sh), and that the work keeps in step with the lines read and printed
   (src/growth.tests). The figures above were measured by hand.
 

@@ -4,6 +4,7 @@
 import io
 import ./cluster { Cluster }
 import ./events { parse_line, parse_number }
+import ./input { Input }
 import ./state { Uid, highest_possible_uid }
 
 table BadArguments | message: Str {
@@ -22,10 +23,10 @@ fn read_max_uid() -> Uid {
 
 // Returns why it stopped before the end of the input, if it did. It only fails if `write` does.
 fn answer_events(max_uid: Uid, write: fn([u8]) fails io.Error) -> Text? {
-  var cluster = Cluster.new(max_uid), input = io.stdin(), number = 0
+  var cluster = Cluster.new(max_uid), number = 0
+  var input = Input.open() catch reason { return "can't read the input: {reason}" }
   loop {
-    // `read_line` would drop a carriage return or a byte-order mark, and both are malformed.
-    line = input.read_until('\n') catch reason { return "can't read the input: {reason}" }
+    line = input.next_line() catch reason { return "can't read the input: {reason}" }
     number += 1
     event = parse_line(try line) catch problem { return "line {number}: {problem.message}" }
     for answer in cluster.handle(event else continue) { write("{answer}\n") }

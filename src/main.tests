@@ -336,6 +336,39 @@ test "a file whose writer stays ahead gets the model's answers, however it grows
   expect output.utf8() == model_output(run)
 }
 
+test "a file has ended for good once a read finds no more, even within a line"
+    with Fs, Disk, FileInfo, FileControl = FakeDisk.new(), Stdin = Redirected {} {
+  var output = List<u8>()
+  file = io.open_to_write("events")
+  file.add("fetch A 1")
+  complaint = answer_events(9, answer => {
+    output.extend(answer)
+    file.add("23\nsplit\n")
+  })
+
+  expect complaint is none and output.utf8() == "A none 1\n"
+}
+
+test "a file that grows and is then cut short is an error, unless all of it was read"
+    with Fs, Disk, FileInfo, FileControl = FakeDisk.new(), Stdin = Redirected {} {
+  is_all_read = each(false, true)
+  var output = List<u8>()
+  file = io.open_to_write("events")
+  file.add("split\n")
+  complaint = answer_events(9, answer => {
+    output.extend(answer)
+    if answer == "net split\n".bytes {
+      file.add(if is_all_read { "heal\n" } else { "heal\nfetch A 1{" ".repeat(1 << 20)}x\n" })
+    } else {
+      file.resize(0)
+    }
+  })
+
+  expect output.utf8() == "net split\nnet heal\n"
+  expect complaint
+    == if is_all_read { none } else { `can't read the input: "standard input": it's busy` }
+}
+
 test "a pipe gets the model's answers, however its bytes are divided" (seed: u64) with scenarios {
   run = random_run(seed)
   with_tool(() => {
@@ -351,6 +384,15 @@ test "a pipe gets the model's answers, however its bytes are divided" (seed: u64
     process.close_input()
     expect process.wait_for_exit(1m) == 0
     expect process.stdout() == model_output(run)
+  })
+}
+
+test "a last line that stops short is an event like any other" with scenarios {
+  with_tool(() => {
+    expect run_command("", input: "deliver A m\ndeliver A n\n\n# still being written\nexpunge A 2")
+      == CommandResult { stdout: as_lines("A uid 1 m; A uid 2 n; A expunged 2 n") }
+    expect run_command("", input: "deliver A m\n\n# still being written\nexpunge A")
+      == refusal("line 4: missing word", stdout: "A uid 1 m\n")
   })
 }
 
