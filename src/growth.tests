@@ -147,3 +147,14 @@ test "the oldest UID can be followed after every round, however often its mail h
     driver.run_spell(a, b, asking: :follow(:a, 1))
   }) succeeds
 }
+
+// The mail takes about 1 MB. A record of each message in each round would take 20 more.
+test "a flag that was never set can be cleared over a whole mailbox again and again" {
+  everything = Selection.range(1, highest_possible_uid)
+  event = each(Event.flags(:a, everything), Event.unflag(:a, everything, "y"))
+  expect tasks.isolated(limits: tasks.Limits { memory: 4 << 20 }, () => {
+    var driver = Driver { cluster: Cluster.new(highest_possible_uid) }
+    for _ in 0..2_000 { _ = driver.deliver(:a) }
+    for _ in 0..100 { _ = driver.handle(event) }
+  }) succeeds
+}

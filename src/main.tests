@@ -164,6 +164,61 @@ test "a refused merge takes no flags, and a full mailbox does" with scenarios {
   )
 }
 
+test "clearing a flag that's off doesn't cancel a setting that's unknown there" with scenarios {
+  expect_run(
+    `deliver A m; sync A; recv 1; flag B 1 \seen; unflag A 1 \seen; sync A; recv 2; `
+      + `flags B 1; sync B; recv 3; unflag A 1 \seen; sync A; recv 4`,
+    `A uid 1 m; A sent 1; B merged 1; B uid 1 m; B flags 1 m \seen; A flags 1 m; A sent 2; `
+      + `B merged 2; B flags 1 m \seen; B sent 3; A merged 3; A flags 1 m \seen; A flags 1 m; `
+      + `A sent 4; B merged 4; B flags 1 m`,
+  )
+}
+
+test "a range clears the flag where it's on, and repeating it changes nothing" with scenarios {
+  expect_run(
+    "deliver A m; deliver A n; deliver A o; flag A 2 x; flag A 3 y; sync A; "
+      + "unflag A 1:4294967295 x; unflag A 1:4294967295 x; sync A; recv 1; recv 2; recv 1; "
+      + "with B x",
+    "A uid 1 m; A uid 2 n; A uid 3 o; A flags 2 n x; A flags 3 o y; A sent 1; A found 3; "
+      + "A flags 1 m; A flags 2 n; A flags 3 o y; A found 3; A flags 1 m; A flags 2 n; "
+      + "A flags 3 o y; A sent 2; B merged 1; B uid 1 m; B uid 2 n; B uid 3 o; B flags 2 n x; "
+      + "B flags 3 o y; B merged 2; B flags 2 n; B merged 1; B found 0",
+  )
+}
+
+test "clearing a flag that the other node has cleared doesn't cancel its later setting"
+    with scenarios {
+  expect_run(
+    "deliver A m; flag A 1 x; sync A; recv 1; unflag B 1 x; sync B; flag B 1 x; sync B; "
+      + "recv 2; unflag A 1 x; sync A; recv 4; recv 3; flags B 1",
+    "A uid 1 m; A flags 1 m x; A sent 1; B merged 1; B uid 1 m; B flags 1 m x; B flags 1 m; "
+      + "B sent 2; B flags 1 m x; B sent 3; A merged 2; A flags 1 m; A flags 1 m; A sent 4; "
+      + "B merged 4; A merged 3; A flags 1 m x; B flags 1 m x",
+  )
+}
+
+test "clearing a flag twice still loses to a setting that it hadn't seen" with scenarios {
+  expect_run(
+    "deliver A m; flag A 1 x; sync A; recv 1; unflag B 1 x; unflag B 1 x; flag A 1 x; "
+      + "sync B; recv 2; sync A; recv 3; unflag B 1 x; sync B; recv 4",
+    "A uid 1 m; A flags 1 m x; A sent 1; B merged 1; B uid 1 m; B flags 1 m x; B flags 1 m; "
+      + "B flags 1 m; A flags 1 m x; B sent 2; A merged 2; A sent 3; B merged 3; B flags 1 m x; "
+      + "B flags 1 m; B sent 4; A merged 4; A flags 1 m",
+  )
+}
+
+test "a flag that arrives with a collision can be cleared, though it was cleared while off"
+    with scenarios {
+  expect_run(
+    "deliver A m; deliver B n; flag B 1 x; unflag A 1:2 x; sync B; recv 1; unflag A 1 x; "
+      + "unflag A 3:1 x; crash A; restart A; recv 1; sync A; recv 2; with B x",
+    "A uid 1 m; B uid 1 n; B flags 1 n x; A found 1; A flags 1 m; B sent 1; A merged 1; "
+      + "A vanish 1 m; A uid 2 m; A uid 3 n; A flags 3 n x; A retired 1; A found 2; A flags 2 m; "
+      + "A flags 3 n; A crashed; A restarted; A merged 1; A sent 2; B merged 2; B vanish 1 n; "
+      + "B uid 2 m; B uid 3 n; B found 0",
+  )
+}
+
 test "follow finds moved mail, and no other event does" with scenarios {
   expect_run(
     `deliver A m; expunge A 1; deliver B n; follow B 1; sync A; recv 1; flag B 1 \Seen; `
