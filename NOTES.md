@@ -21,6 +21,7 @@ None.
 11. `follow` changes nothing (P12).
 12. The same bytes give the same answers, from a file or a pipe, however they're divided as they arrive
     (P13).
+13. Clearing a flag that's already off changes nothing, and keeps nothing (P14).
 
 ## Other rules that a user would notice
 - Only a line feed ends a line, and only spaces part words. So an event with a tab, a carriage return or

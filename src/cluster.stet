@@ -1,7 +1,7 @@
 // The two nodes and the network between them, and the answer to each event.
 import ./changes { Changes, lists_live_only_in, lists_reflagged }
 import ./events { Event, Flag, Node, Selection }
-import ./flags { Flags, are_in_step, is_union_of, knows_all_of, turns }
+import ./flags { Flags, are_in_step, is_union_of, knows_all_of, records_no_idle_clear, turns }
 import ./host { Host, Message, has_flags_from, holds_version, was_sent_from }
 import ./mailbox { Mailbox, merges_to, overflows }
 import ./promises { growth_keeps_names, keeps_names, live_mail_stays_first }
@@ -74,6 +74,12 @@ spec fn selects(uids: Selection, uid: Uid) -> Bool {
 // The message is live at one of the UIDs.
 spec fn is_selected(state: State, uids: Selection, id: Id) -> Bool {
   any uid: Uid { selects(uids, uid) and state.resolve(uid) == :live(id) }
+}
+
+spec fn is_off_for_all(host: Host, uids: Selection, flag: Flag) -> Bool {
+  every id: Id {
+    not (is_selected(host.mailbox.state, uids, id) and host.flags.is_on(id, flag))
+  }
 }
 
 // R14: the node has made a new setting of the flag on each selected message, or cancelled all that
@@ -284,6 +290,16 @@ pub fn Cluster.handle(edit self, event: Event) -> List<Text> {
     turns_on = event is :flag(_, _, _)
     has_turned(before.host(node), @host(node).flags, uids, flag, on: turns_on)
       and shows_turned(before.host(node), @host(node).flags, uids, flag, on: turns_on)
+  }
+
+  // P14: clearing a flag that's off on all the selected mail changes nothing.
+  claim if event is :unflag(node, uids, flag) and is_off_for_all(before.host(node), uids, flag) {
+    identical(self, before)
+  }
+
+  // P14: and no event keeps a record of clearing a flag for a message on which it was off.
+  claim every node: Node {
+    records_no_idle_clear(before.host(node).flags, @host(node).flags)
   }
 
   // R13 and R15: only those and its merges change a node's flags, and it forgets no action.

@@ -65,6 +65,14 @@ pub spec fn knows_all_of(later: Flags, earlier: Flags) -> Bool {
   earlier.own.is_prefix_of(later.own) and earlier.heard.is_prefix_of(later.heard)
 }
 
+// Each `unflag` that the node has recorded in between is of a flag that was on.
+pub spec fn records_no_idle_clear(earlier: Flags, later: Flags) -> Bool {
+  every at in earlier.own.size..later.own.size {
+    action = later.own[at]
+    action.turns_on or earlier.is_on(action.id, action.flag)
+  }
+}
+
 // What each node has heard is the other's first actions.
 pub spec fn are_in_step(ours: Flags, theirs: Flags) -> Bool {
   ours.heard.is_prefix_of(theirs.own) and theirs.heard.is_prefix_of(ours.own)
