@@ -32,7 +32,8 @@ Flags travel the same way. Each node keeps a list of its own `flag` and `unflag`
 is a count of them. 200,000 rounds with a flag added take under a second and 260 MB. The range
 `1:4294967295`, `with` and `without` take time only for the live mail, like `show`. For 100,000 messages
 `show` takes about 5 ms, and they take 15 to 25 ms, since they also look up each message's flags. The
-list is never pruned: each `flag` or `unflag` keeps about 90 bytes for each message that it acts on.
+list is never pruned: a `flag` keeps about 90 bytes for each message that it acts on, and so does an
+`unflag` for each that had the flag on. Clearing a flag that's already off keeps nothing.
 
 A node remembers which mail each retired UID named there, so `follow` is a few lookups, however large the
 mailbox is and however often the mail has moved. Among a million messages it takes about 2 µs, and
@@ -85,6 +86,8 @@ Flags:
   setting. An `unflag` cancels just the settings that its node knew of (R14).
 - At a node that's up, `flag` and `unflag` act on all the mail that's live at the UIDs given. They touch
   no other flag and no other message (R14).
+- An `unflag` keeps no record for a message on which the flag is already off at that node. If it's off on
+  all the mail given, nothing changes at all (P14).
 - A merge adds the settings and cancellations that the sender knew at the sending, and a refused merge
   adds none. Nothing but `flag`, `unflag` and a merge changes a message's flags (R13, R15).
 - A setting that a node knows as cancelled never counts there again, and a sync that brings nothing new
@@ -118,6 +121,7 @@ Handling an event always ends and never panics, unless memory runs out or the sy
 - That the same bytes get the same answers from a growing file or a pipe, however they're divided (P13),
   and that a file that's cut short is an error (src/main.tests, test/changing_input.sh).
 - Large inputs (test/large.sh), and that the work keeps in step with the lines read and printed
-  (src/growth.tests). The figures above were measured by hand.
+  (src/growth.tests). So is the memory that repeated clearing takes. The figures above were measured by
+  hand.
 
 No rule rests on a check at run time.

@@ -83,7 +83,7 @@ spec fn is_off_for_all(host: Host, uids: Selection, flag: Flag) -> Bool {
 }
 
 // R14: the node has made a new setting of the flag on each selected message, or cancelled all that
-// it knew of, and has done nothing else.
+// it knew of, and has done nothing else. Where the flag was off, all were cancelled already.
 spec fn has_turned(before: Host, after: Flags, uids: Selection, flag: Flag, on: Bool) -> Bool {
   before.flags.own.is_prefix_of(after.own)
     and after.heard == before.flags.heard
@@ -94,7 +94,7 @@ spec fn has_turned(before: Host, after: Flags, uids: Selection, flag: Flag, on: 
         and action.heard_count == before.flags.heard.size
     })
     and every id: Id {
-      if is_selected(before.mailbox.state, uids, id) {
+      if is_selected(before.mailbox.state, uids, id) and (on or before.flags.is_on(id, flag)) {
         any at in before.flags.own.size..after.own.size { after.own[at].id == id }
       }
     }

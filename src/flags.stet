@@ -120,8 +120,14 @@ pub fn Flags.of(self, id: Id) -> List<Flag> {
 }
 
 // Makes a new setting, even if the flag is on already, or cancels all those that are known here.
+// If the flag is off there's none left to cancel, and nothing is kept (P14).
 pub fn Flags.turn(edit self, id: Id, flag: Flag, turns_on: Bool) {
-  claim @own == old @own + [Action { id, flag, turns_on, heard_count: old @heard_count }]
+  claim if turns_on or (old self).is_on(id, flag) {
+    @own == old @own + [Action { id, flag, turns_on, heard_count: old @heard_count }]
+  } else {
+    identical(self, old self)
+  }
+
   claim @heard == old @heard
 
   // It takes effect, and touches no other flag and no other message.
@@ -136,6 +142,8 @@ pub fn Flags.turn(edit self, id: Id, flag: Flag, turns_on: Bool) {
     }
   }
 
+  if not turns_on and not @is_on(id, flag) { return }
+
   @own.push(Action { id, flag, turns_on, heard_count: @heard_count })
   if turns_on {
     @on.get_or_insert(id, Map()).set(flag, @own.size)
@@ -148,9 +156,29 @@ pub fn Flags.turn(edit self, id: Id, flag: Flag, turns_on: Bool) {
 pub fn Flags.turn_each(edit self, mail: [Claim], flag: Flag, turns_on: Bool) {
   spec before = old self
   claim @heard == before.heard
-  claim @own
-    == before.own
-      + mail.map(made => Action { id: made.id, flag, turns_on, heard_count: before.heard_count })
+  claim if turns_on {
+    @own
+      == before.own
+        + mail.map(made => Action { id: made.id, flag, turns_on, heard_count: before.heard_count })
+  }
+
+  claim before.own.is_prefix_of(@own) and records_no_idle_clear(before, self)
+  claim every at in before.own.size..@own.size {
+    any made in mail {
+      @own[at] == Action { id: made.id, flag, turns_on, heard_count: before.heard_count }
+    }
+  }
+
+  claim every made in mail {
+    if turns_on or before.is_on(made.id, flag) {
+      any at in before.own.size..@own.size { @own[at].id == made.id }
+    }
+  }
+
+  claim if not turns_on and every made in mail { not before.is_on(made.id, flag) } {
+    identical(self, before)
+  }
+
   claim every id: Id {
     every other: Flag {
       @is_on(id, other)

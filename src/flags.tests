@@ -34,6 +34,21 @@ test "clearing a flag that's off changes no flag, here or at the other node" {
   expect theirs.merge(ours.own).is_empty()
 }
 
+test "only a flag that's on is recorded as cleared, whichever node set or cleared it" {
+  var ours = Flags.new(), theirs = Flags.new()
+  for id in ["set there", "cleared here", "cleared there"] { theirs.set(id, "x") }
+  theirs.clear("cleared there", "x")
+  _ = ours.merge(theirs.own)
+  ours.clear("cleared here", "x")
+  ours.set("set here", "x")
+
+  recorded = ours.own.size
+  ids = ["never set", "set here", "cleared here", "set there", "cleared there"]
+  mail = List.filled_by(ids.size, at => Claim { uid: at + 1, id: ids[at] })
+  for _ in 0..2 { ours.turn_each(mail, "x", turns_on: false) }
+  expect ours.own[recorded..].map(action => copy action.id) == ["set here", "set there"]
+}
+
 test "a setting that's known as cancelled stays so, whichever message comes first" {
   var ours = Flags.new(), theirs = Flags.new()
   theirs.set("m", "x")

@@ -88,6 +88,16 @@ timeout 60 "$PROGRAM" < in > out
 tail -n 2 out > last
 printf 'A merged 2\nA flags 1 kept\n' | diff - last
 
+# A flag is cleared over a whole mailbox again and again, though only one message ever had it.
+awk 'BEGIN {
+  for (i = 1; i <= 100000; i++) print "deliver A m" i
+  print "flag A 7 y\nsync A\nrecv 1"
+  for (i = 2; i <= 101; i++) print "unflag A 1:4294967295 y\nsync A\nrecv " i
+  print "with B y"
+}' > in
+timeout 60 "$PROGRAM" < in | grep '^B ' | tail -n 102 | grep -v merged > last
+printf 'B flags 7 m7\nB found 0\n' | diff - last
+
 # Every UID collides, and every message takes its own flag along.
 awk 'BEGIN {
   for (i = 1; i <= 100000; i++) print "deliver A a" i "\ndeliver B b" i
