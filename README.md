@@ -44,9 +44,13 @@ mailbox is and however often the mail has moved. Among a million messages it tak
   for a file to grow: the input ends as soon as a read finds nothing more. A last line without its line
   feed is still an event, so a program that catches up with the writer can run half a line, such as
   `expunge A 1` for `expunge A 123`. So can one whose pipe's writer dies within a line.
-- A client has to stay with one node, or else drop its cache. Until the nodes merge, `fetch A 1` and
-  `fetch B 1` can name different mail, and after that `follow A 1` and `follow B 1` each lead to
-  that node's own.
+- A client has to stay with one node, or else drop its cache, and seeing to that is the host's job. Until
+  the nodes merge, `fetch A 1` and `fetch B 1` can name different mail, and after that `follow A 1` and
+  `follow B 1` each lead to that node's own. So a client that changes node and keeps its cache can
+  expunge other mail, for good.
+- Each `flag` makes a new setting, even if the flag is on, so it still costs memory. `without` finds the
+  mail that needs it.
+- Near the maximum UID, retrying a refused merge may take as long as the merge itself.
 - `recv` and `drop` can't name a number above 4294967295. Later syncs still answer `sent`, but can
   never be received or dropped, so nothing new passes between the nodes from then on.
 
