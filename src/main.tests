@@ -430,7 +430,7 @@ test "a pipe gets the model's answers, however its bytes are divided" (seed: u64
     process = start_command("--max-uid {run.max_uid}")
     var rng = random.new(seed)
     for piece in pieces_of(run, seed) {
-      for part in piece.chunks(1 + rng.below(piece.size)) {
+      for part in piece.chunks(1 + rng.below(piece.size + 1)) {
         process.type_bytes(part)
         _ = tasks.sleep(1ms)
       }
