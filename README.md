@@ -123,9 +123,9 @@ Handling an event always ends and never panics, unless memory runs out or the sy
   and P9 are proved, but not that they add up to the whole promise.
 - Reading arguments and lines, with ranges and the case of flags, printing, and the exit codes.
 - That the same bytes get the same answers from a growing file or a pipe, however they're divided (P13),
-  and that a file that's cut short is an error (src/main.tests, test/changing_input.sh).
+  and that a file that's cut short before it's all read is an error (src/main.tests,
+  test/changing_input.sh).
 - Large inputs (test/large.sh), and that the work keeps in step with the lines read and printed
-  (src/growth.tests). So is the memory that repeated clearing takes. The figures above were measured by
-  hand.
+  (src/growth.tests). The figures above were measured by hand.
 
 No rule rests on a check at run time.
