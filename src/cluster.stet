@@ -1,4 +1,5 @@
 // The two nodes and the network between them, and the answer to each event.
+import ./answers { flags_line, spells }
 import ./changes { Changes, lists_live_only_in, lists_reflagged }
 import ./events { Event, Flag, Node, Selection }
 import ./flags { Flags, are_in_step, is_union_of, knows_all_of, records_no_idle_clear, turns }
@@ -124,21 +125,6 @@ spec fn announces(lines: [Text], node: Node, number: Int, before: Host, after: H
       )
       and spells(lines, node, number, changes, after.flags)
   }
-}
-
-spec fn spells(lines: [Text], node: Node, number: Int, changes: Changes, flags: Flags) -> Bool {
-  flags_begin = 1 + changes.vanished.size + changes.appeared.size
-  lines.size == flags_begin + changes.reflagged.size
-    and lines[0] == "{node.label} merged {number}"
-    and every at, made in changes.vanished {
-      lines[1 + at] == "{node.label} vanish {made.uid} {made.id}"
-    }
-    and every at, made in changes.appeared {
-      lines[1 + changes.vanished.size + at] == "{node.label} uid {made.uid} {made.id}"
-    }
-    and every at, made in changes.reflagged {
-      lines[flags_begin + at] == flags_line(node, made, flags)
-    }
 }
 
 // The line is the answer to `follow`, for a client that has seen this message at the UID.
@@ -318,12 +304,12 @@ pub fn Cluster.handle(edit self, event: Event) -> List<Text> {
   claim terminates
   claim never panics except [Cluster.sync]
 
-  if node_needed_by(event) is some(node) and not @host(node).is_up { return ["{node.label} down"] }
+  if node_needed_by(event) is some(node) and not @host(node).is_up { return [answers.down(node)] }
 
   match event {
-    :deliver(node, id) => [@deliver(node, id)]
-    :expunge(node, uid) => [@expunge(node, uid)]
-    :fetch(node, uid) => [describe(node, uid, @host(node).mailbox.state.resolve(uid))]
+    :deliver(node, id) => [answers.delivery(node, id, @host(node).mailbox.deliver(id))]
+    :expunge(node, uid) => [answers.expunge(node, uid, @host(node).mailbox.expunge(uid))]
+    :fetch(node, uid) => [answers.resolution(node, uid, @host(node).mailbox.state.resolve(uid))]
     :follow(node, uid) => [follow(node, uid, @host(node).mailbox.state)]
     :show(node) => show(node, @host(node).mailbox.state)
     :flag(node, uids, flag) => @turn(node, uids, flag, turns_on: true)
@@ -336,15 +322,15 @@ pub fn Cluster.handle(edit self, event: Event) -> List<Text> {
     :drop(number) => [@drop(number)]
     :split => {
       @is_split = true
-      ["net split"]
+      [answers.split]
     }
     :heal => {
       @is_split = false
-      ["net heal"]
+      [answers.healed]
     }
     :crash(node) => {
       @host(node).is_up = false
-      ["{node.label} crashed"]
+      [answers.crashed(node)]
     }
     :restart(node) => [@restart(node)]
   }
@@ -371,20 +357,6 @@ claim every node: Node { peer_of(node) != node }
 
 fn Cluster.host(self, node: Node) -> edit Host {
   if node == :a { @a } else { @b }
-}
-
-fn Cluster.deliver(edit self, node: Node, id: Id) -> Text {
-  match @host(node).mailbox.deliver(id) {
-    :accepted(uid) => "{node.label} uid {uid} {id}"
-    :already_live(uid) => "{node.label} has {uid} {id}"
-    :deleted => "{node.label} deleted {id}"
-    :full => "{node.label} full {id}"
-  }
-}
-
-fn Cluster.expunge(edit self, node: Node, uid: Uid) -> Text {
-  found = @host(node).mailbox.expunge(uid)
-  if found is :live(id) { "{node.label} expunged {uid} {id}" } else { describe(node, uid, found) }
 }
 
 fn Cluster.turn(edit self, node: Node, uids: Selection, flag: Flag, turns_on: Bool) -> List<Text> {
@@ -417,15 +389,15 @@ fn Cluster.selected(self, node: Node, uids: Selection) -> List<Claim> {
 // The answer to `flag`, `unflag` and `flags`, given the selected UIDs that are live.
 fn Cluster.list_flags(self, node: Node, uids: Selection, live: [Claim]) -> List<Text> {
   host = @host(node)
-  :one(uid) = uids else return list_found(node, live, host.flags)
-  made = live.first() else return [describe(node, uid, host.mailbox.state.resolve(uid))]
-  [flags_line(node, made, host.flags)]
+  :one(uid) = uids else return answers.found(node, live, host.flags)
+  made = live.first() else return [answers.resolution(node, uid, host.mailbox.state.resolve(uid))]
+  [answers.flags_line(node, made, host.flags)]
 }
 
 fn Cluster.search(self, node: Node, flag: Flag, is_on: Bool) -> List<Text> {
   host = @host(node)
   found = host.mailbox.state.all_live().filter(made => host.flags.is_on(made.id, flag) == is_on)
-  list_found(node, found, host.flags)
+  answers.found(node, found, host.flags)
 }
 
 fn Cluster.sync(edit self, node: Node) -> Text {
@@ -439,18 +411,17 @@ fn Cluster.sync(edit self, node: Node) -> Text {
     whole_flags: proof_only(@host(node).flags),
   }
 
-  "{node.label} sent {@sent_count}"
+  answers.sent(node, @sent_count)
 }
 
 fn Cluster.receive(edit self, number: Int) -> List<Text> {
-  message = @in_flight.get(number) else return ["net none {number}"]
-  if @is_split { return ["net cut {number}"] }
+  message = @in_flight.get(number) else return [answers.no_such_sync(number)]
+  if @is_split { return [answers.cut(number)] }
   node = peer_of(message.sender)
-  label = node.label
-  if not @host(node).is_up { return ["{label} down"] }
+  if not @host(node).is_up { return [answers.down(node)] }
 
-  changes = @merge(message) else return ["{label} overflow {number}"]
-  report(node, number, changes, @host(node).flags)
+  changes = @merge(message) else return [answers.overflow(node, number)]
+  answers.merged(node, number, changes, @host(node).flags)
 }
 
 fn Cluster.merge(edit self, message: Message) -> Changes? {
@@ -464,31 +435,16 @@ fn Cluster.merge(edit self, message: Message) -> Changes? {
 }
 
 fn Cluster.drop(edit self, number: Int) -> Text {
-  if @in_flight.swap_remove(number) is none { "net none {number}" } else { "net dropped {number}" }
+  if @in_flight.swap_remove(number) is none {
+    answers.no_such_sync(number)
+  } else {
+    answers.dropped(number)
+  }
 }
 
 fn Cluster.restart(edit self, node: Node) -> Text {
   was_up = replace(edit @host(node).is_up, true)
-  if was_up { "{node.label} up" } else { "{node.label} restarted" }
-}
-
-fn report(node: Node, number: Int, changes: Changes, flags: Flags) -> List<Text> {
-  claim spells(result, node, number, changes, flags)
-
-  var lines: List<Text> = ["{node.label} merged {number}"]
-  for made in changes.vanished { lines.push("{node.label} vanish {made.uid} {made.id}") }
-  for made in changes.appeared { lines.push("{node.label} uid {made.uid} {made.id}") }
-  for made in changes.reflagged { lines.push(flags_line(node, made, flags)) }
-  lines
-}
-
-fn describe(node: Node, uid: Uid, found: Resolution) -> Text {
-  match found {
-    :unclaimed => "{node.label} none {uid}"
-    :retired => "{node.label} retired {uid}"
-    :gone => "{node.label} gone {uid}"
-    :live(id) => "{node.label} uid {uid} {id}"
-  }
+  if was_up { answers.up(node) } else { answers.restarted(node) }
 }
 
 fn follow(node: Node, uid: Uid, state: State) -> Text {
@@ -505,8 +461,8 @@ fn follow(node: Node, uid: Uid, state: State) -> Text {
     }
   }
 
-  home = state.moved_to(uid) else return describe(node, uid, state.resolve(uid))
-  "{node.label} moved {uid} {home.uid} {home.id}"
+  home = state.moved_to(uid) else return answers.resolution(node, uid, state.resolve(uid))
+  answers.moved(node, uid, home)
 }
 
 fn show(node: Node, state: State) -> List<Text> {
@@ -518,22 +474,5 @@ fn show(node: Node, state: State) -> List<Text> {
 
   // With no gaps, every other UID up to the highest is gone.
   gone = state.highest - live.size - retired
-  var lines: List<Text> = [
-    "{node.label} next {state.highest + 1} live {live.size} retired {retired} gone {gone}",
-  ]
-
-  for made in live { lines.push("{node.label} live {made.uid} {made.id}") }
-  lines
-}
-
-fn list_found(node: Node, live: [Claim], flags: Flags) -> List<Text> {
-  var lines: List<Text> = ["{node.label} found {live.size}"]
-  for made in live { lines.push(flags_line(node, made, flags)) }
-  lines
-}
-
-fn flags_line(node: Node, made: Claim, flags: Flags) -> Text {
-  var line = "{node.label} flags {made.uid} {made.id}"
-  for flag in flags.of(made.id) { line.add(" {flag}") }
-  line
+  answers.summary(node, next: state.highest + 1, live, retired, gone)
 }
