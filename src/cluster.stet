@@ -1,4 +1,5 @@
-// The two nodes and the network between them, and the answer to each event.
+// The two nodes and the network between them, and what each event does to them. The terms that the
+// claims use are defined in specs/cluster.stet.
 import ./answers { flags_line, spells }
 import ./changes { Changes, lists_live_only_in, lists_reflagged }
 import ./events { Event, Flag, Node, Selection }
@@ -11,6 +12,8 @@ import ./state {
   Claim, Id, Resolution, State, Uid, grew_into, has_no_gaps, is_first_claimant, is_settled, knows,
   meets_r12,
 }
+
+part specs/cluster
 
 pub type Cluster {
   a: Host,
@@ -39,125 +42,6 @@ pub type Cluster {
   // Messages are numbered in order of sending, so a new one never replaces another.
   claim every number, _ in @in_flight { 1 <= number <= @sent_count }
 
-spec fn state_at(cluster: Cluster, node: Node) -> State { cluster.host(node).mailbox.state }
-
-// The event is a `recv` that passes the checks of R10.
-spec fn arrives(cluster: Cluster, number: Int) -> Bool {
-  cluster.in_flight.get(number) is some(message)
-    and not cluster.is_split
-    and cluster.host(peer_of(message.sender)).is_up
-}
-
-spec fn may_change(cluster: Cluster, event: Event, node: Node) -> Bool {
-  match event {
-    :deliver(at, _) | :expunge(at, _) => at == node and cluster.host(node).is_up
-    :recv(number) => arrives(cluster, number) and cluster.in_flight.get(number)?.sender != node
-    else => false
-  }
-}
-
-// The event changes flags at the node, if it does anything.
-spec fn may_change_flags(cluster: Cluster, event: Event, node: Node) -> Bool {
-  match event {
-    :flag(at, _, _) | :unflag(at, _, _) => at == node and cluster.host(node).is_up
-    :recv(_) => may_change(cluster, event, node)
-    else => false
-  }
-}
-
-spec fn selects(uids: Selection, uid: Uid) -> Bool {
-  match uids {
-    :one(only) => uid == only
-    :range(low, high) => low <= uid <= high
-  }
-}
-
-// The message is live at one of the UIDs.
-spec fn is_selected(state: State, uids: Selection, id: Id) -> Bool {
-  any uid: Uid { selects(uids, uid) and state.resolve(uid) == :live(id) }
-}
-
-spec fn is_off_for_all(host: Host, uids: Selection, flag: Flag) -> Bool {
-  every id: Id {
-    not (is_selected(host.mailbox.state, uids, id) and host.flags.is_on(id, flag))
-  }
-}
-
-// R14: the node has made a new setting of the flag on each selected message, or cancelled all that
-// it knew of, and has done nothing else. Where the flag was off, all were cancelled already.
-spec fn has_turned(before: Host, after: Flags, uids: Selection, flag: Flag, on: Bool) -> Bool {
-  before.flags.own.is_prefix_of(after.own)
-    and after.heard == before.flags.heard
-    and (every at in before.flags.own.size..after.own.size {
-      action = after.own[at]
-      is_selected(before.mailbox.state, uids, action.id)
-        and turns(action, action.id, flag, on)
-        and action.heard_count == before.flags.heard.size
-    })
-    and every id: Id {
-      if is_selected(before.mailbox.state, uids, id) and (on or before.flags.is_on(id, flag)) {
-        any at in before.flags.own.size..after.own.size { after.own[at].id == id }
-      }
-    }
-}
-
-// What that means to a client: it takes effect, and touches no other flag and no other message.
-spec fn shows_turned(before: Host, after: Flags, uids: Selection, flag: Flag, on: Bool) -> Bool {
-  every id: Id {
-    every other: Flag {
-      after.is_on(id, other)
-        == if other == flag and is_selected(before.mailbox.state, uids, id) {
-          on
-        } else {
-          before.flags.is_on(id, other)
-        }
-    }
-  }
-}
-
-// The lines are the answer of R8 and R16 to a merge that took the node from `before` to `after`.
-spec fn announces(lines: [Text], node: Node, number: Int, before: Host, after: Host) -> Bool {
-  any changes: Changes {
-    lists_live_only_in(changes.vanished, before.mailbox.state, not_in: after.mailbox.state)
-      and lists_live_only_in(changes.appeared, after.mailbox.state, not_in: before.mailbox.state)
-      and lists_reflagged(
-        changes.reflagged, before.mailbox.state, before.flags, after.mailbox.state, after.flags,
-      )
-      and spells(lines, node, number, changes, after.flags)
-  }
-}
-
-// The line is the answer to `follow`, for a client that has seen this message at the UID.
-spec fn leads_to(line: Str, node: Node, uid: Uid, id: Id, state: State) -> Bool {
-  if state.expunged.has(id) {
-    line
-      == if state.resolve(uid) is :retired {
-        "{node.label} retired {uid}"
-      } else {
-        "{node.label} gone {uid}"
-      }
-  } else {
-    any now: Uid {
-      state.resolve(now) == :live(id)
-        and line
-          == if now == uid {
-            "{node.label} uid {uid} {id}"
-          } else {
-            "{node.label} moved {uid} {now} {id}"
-          }
-    }
-  }
-}
-
-// That holds of whatever mail was live at the UID, at any moment up to now.
-spec fn finds_seen_mail(line: Str, node: Node, uid: Uid, state: State) -> Bool {
-  every earlier: State {
-    if grew_into(earlier, state) and earlier.resolve(uid) is :live(id) {
-      leads_to(line, node, uid, id, state)
-    }
-  }
-}
-
 pub fn Cluster.new(max_uid: Uid) -> Cluster {
   claim result.a.mailbox.max_uid == max_uid and result.b.mailbox.max_uid == max_uid
 
@@ -168,47 +52,17 @@ pub fn Cluster.new(max_uid: Uid) -> Cluster {
 pub fn Cluster.handle(edit self, event: Event) -> List<Text> {
   spec before = old self
 
-  // R9: a sync by a node that's up sends its whole state, under the next number.
-  claim if event is :sync(node) and before.host(node).is_up {
-    @sent_count == before.sent_count + 1
-      and @in_flight.get(@sent_count) is some(message)
-      and message.sender == node
-      and identical(message.whole, state_at(before, node))
-      and identical(message.whole_flags, before.host(node).flags)
-  } else {
-    @sent_count == before.sent_count
-  }
+  // R9: a sync holds its sender's whole state, and stays in flight until it's dropped.
+  claim sends_only_on_sync(before, self, event)
+  claim keeps_syncs_until_dropped(before, self, event)
 
-  // R9: a message stays as it was sent, whatever happens later, until it's dropped for good.
-  claim every number in 1..=before.sent_count {
-    if event == :drop(number) {
-      not @in_flight.has(number)
+  // R9, R10 and R15: a sync that gets through is merged whole, or else is refused by R7. Any other
+  // `recv` changes nothing, and says why.
+  claim if event is :recv(number) {
+    if arrives(before, number) {
+      merges_or_overflows(before, self, number, result)
     } else {
-      identical(@in_flight.get(number), before.in_flight.get(number))
-    }
-  }
-
-  // R9, R10 and R15: a message that gets through is merged whole, or else is refused by R7.
-  claim if event is :recv(number)
-      and before.in_flight.get(number) is some(message)
-      and arrives(before, number) {
-    node = peer_of(message.sender)
-    ours = before.host(node).mailbox
-    (merges_to(state_at(self, node), ours.state, message.whole, ours.max_uid)
-        and is_union_of(@host(node).flags, before.host(node).flags, message.whole_flags)
-        and announces(result, node, number, before.host(node), @host(node)))
-      or (overflows(ours.state, message.whole, ours.max_uid)
-        and identical(@host(node).mailbox, ours)
-        and identical(@host(node).flags, before.host(node).flags)
-        and result == ["{node.label} overflow {number}"])
-  }
-
-  // R10: any other `recv` is refused, for the first of these reasons that fits.
-  claim if event is :recv(number) and not arrives(before, number) {
-    identical(self, before) and match before.in_flight.get(number) {
-      none => result == ["net none {number}"]
-      some(_) if before.is_split => result == ["net cut {number}"]
-      some(message) => result == ["{peer_of(message.sender).label} down"]
+      identical(self, before) and says_why_it_cannot_arrive(result, before, number)
     }
   }
 
@@ -234,16 +88,7 @@ pub fn Cluster.handle(edit self, event: Event) -> List<Text> {
 
   // P6: by R12, mail that a node knows is live exactly once until it's expunged. That only happens
   // by an `expunge` of its UID there, or by a message from a node that held it as expunged.
-  claim every node: Node {
-    every id in state_at(self, node).expunged {
-      state_at(before, node).expunged.has(id) or match event {
-        :expunge(at, uid) => at == node and state_at(before, node).resolve(uid) == :live(id)
-        :recv(number) =>
-          before.in_flight.get(number) is some(message) and message.whole.expunged.has(id)
-        else => false
-      }
-    }
-  }
+  claim every node: Node { expunges_only_as_asked(before, self, event, node) }
 
   // New mail is accepted while there's a UID for it, and is then live at the one in the answer.
   claim if event is :deliver(node, id)
