@@ -4,7 +4,7 @@ import ./answers { flags_line, spells }
 import ./changes { Changes, lists_live_only_in, lists_reflagged }
 import ./events { Event, Flag, Node, Selection }
 import ./flags { Flags, are_in_step, is_union_of, knows_all_of, records_no_idle_clear, turns }
-import ./host { Host, Message, has_flags_from, holds_version, was_sent_from }
+import ./host { Host, Sync, has_flags_from, holds_version, was_sent_from }
 import ./mailbox { Mailbox, merges_to, overflows }
 import ./promises { growth_keeps_names, keeps_names, live_mail_stays_first }
 import ./refusals { are_true_of }
@@ -18,7 +18,7 @@ part specs/cluster
 pub type Cluster {
   a: Host,
   b: Host,
-  in_flight: Map<Int, Message> = Map(),
+  in_flight: Map<Int, Sync> = Map(),
   sent_count: Size = 0,
   is_split: Bool = false,
 }
@@ -30,16 +30,16 @@ pub type Cluster {
   // Each refusal that a node remembers was of earlier states of the two nodes.
   claim are_true_of(@a.refusals, @a.mailbox, @b.mailbox.state)
   claim are_true_of(@b.refusals, @b.mailbox, @a.mailbox.state)
-  // Each message's version still stands for the state that was sent.
-  claim every _, message in @in_flight {
-    was_sent_from(message, if message.sender == :a { @a.mailbox.state } else { @b.mailbox.state })
+  // Each sync's version still stands for the state that was sent.
+  claim every _, sync in @in_flight {
+    was_sent_from(sync, if sync.sender == :a { @a.mailbox.state } else { @b.mailbox.state })
   }
-  claim every _, message in @in_flight {
-    has_flags_from(message, if message.sender == :a { @a.flags } else { @b.flags })
+  claim every _, sync in @in_flight {
+    has_flags_from(sync, if sync.sender == :a { @a.flags } else { @b.flags })
   }
   // Each node has heard the other's first actions on flags, and no others.
   claim are_in_step(@a.flags, @b.flags)
-  // Messages are numbered in order of sending, so a new one never replaces another.
+  // Syncs are numbered in order of sending, so a new one never replaces another.
   claim every number, _ in @in_flight { 1 <= number <= @sent_count }
 
 pub fn Cluster.new(max_uid: Uid) -> Cluster {
@@ -87,7 +87,7 @@ pub fn Cluster.handle(edit self, event: Event) -> List<Text> {
   }
 
   // P6: by R12, mail that a node knows is live exactly once until it's expunged. That only happens
-  // by an `expunge` of its UID there, or by a message from a node that held it as expunged.
+  // by an `expunge` of its UID there, or by a sync from a node that held it as expunged.
   claim every node: Node { expunges_only_as_asked(before, self, event, node) }
 
   // New mail is accepted while there's a UID for it, and is then live at the one in the answer.
@@ -197,7 +197,7 @@ table peer_of(node: Node) -> Node {
   :b => :a
 }
 
-// The claims on `handle` rely on this to say who receives a message.
+// The claims on `handle` rely on this to say who receives a sync.
 claim every node: Node { peer_of(node) != node }
 
 fn Cluster.host(self, node: Node) -> edit Host {
@@ -248,7 +248,7 @@ fn Cluster.search(self, node: Node, flag: Flag, is_on: Bool) -> List<Text> {
 fn Cluster.sync(edit self, node: Node) -> Text {
   @sent_count += 1
   state = @host(node).mailbox.state
-  @in_flight[@sent_count] = Message {
+  @in_flight[@sent_count] = Sync {
     sender: node,
     version: state.version(),
     action_count: @host(node).flags.own.size,
@@ -260,22 +260,22 @@ fn Cluster.sync(edit self, node: Node) -> Text {
 }
 
 fn Cluster.receive(edit self, number: Int) -> List<Text> {
-  message = @in_flight.get(number) else return [answers.no_such_sync(number)]
+  sync = @in_flight.get(number) else return [answers.no_such_sync(number)]
   if @is_split { return [answers.cut(number)] }
-  node = peer_of(message.sender)
+  node = peer_of(sync.sender)
   if not @host(node).is_up { return [answers.down(node)] }
 
-  changes = @merge(message) else return [answers.overflow(node, number)]
+  changes = @merge(sync) else return [answers.overflow(node, number)]
   answers.merged(node, number, changes, @host(node).flags)
 }
 
-fn Cluster.merge(edit self, message: Message) -> Changes? {
-  proved require was_sent_from(message, @host(message.sender).mailbox.state)
-  proved require has_flags_from(message, @host(message.sender).flags)
+fn Cluster.merge(edit self, sync: Sync) -> Changes? {
+  proved require was_sent_from(sync, @host(sync.sender).mailbox.state)
+  proved require has_flags_from(sync, @host(sync.sender).flags)
 
-  match message.sender {
-    :a => @b.receive(message, sender: @a.mailbox.state, sender_flags: @a.flags)
-    :b => @a.receive(message, sender: @b.mailbox.state, sender_flags: @b.flags)
+  match sync.sender {
+    :a => @b.receive(sync, sender: @a.mailbox.state, sender_flags: @a.flags)
+    :b => @a.receive(sync, sender: @b.mailbox.state, sender_flags: @b.flags)
   }
 }
 

@@ -9,7 +9,7 @@ fn expect_answers(steps: [(Str, Str)], max_uid: Uid = 99) {
   }
 }
 
-test "a message holds the state at its sending, even once its sender is down" {
+test "a sync holds the state at its sending, even once its sender is down" {
   expect_answers([
     ("deliver A m", "A uid 1 m"),
     ("sync A", "A sent 1"),
@@ -24,7 +24,7 @@ test "a message holds the state at its sending, even once its sender is down" {
   ])
 }
 
-test "recv checks the message, then the network, then the receiver" {
+test "recv checks the sync, then the network, then the receiver" {
   expect_answers([
     ("split", "net split"),
     ("split", "net split"),
@@ -40,7 +40,7 @@ test "recv checks the message, then the network, then the receiver" {
   ])
 }
 
-test "a message can be dropped during a split, and its number isn't reused" {
+test "a sync can be dropped during a split, and its number isn't reused" {
   expect_answers([
     ("sync A", "A sent 1"),
     ("split", "net split"),
@@ -65,7 +65,7 @@ test "a node that's down does nothing, and restarts with all that it had" {
   ])
 }
 
-test "a refused message stays in flight, and merges once an expunge leaves room" {
+test "a refused sync stays in flight, and merges once an expunge leaves room" {
   expect_answers(
     steps: [
       ("deliver A m", "A uid 1 m"),
@@ -79,7 +79,7 @@ test "a refused message stays in flight, and merges once an expunge leaves room"
   )
 }
 
-test "a refused message isn't counted as merged, so an older one still brings its mail" {
+test "a refused sync isn't counted as merged, so an older one still brings its mail" {
   expect_answers(
     steps: [
       ("deliver A m", "A uid 1 m"),

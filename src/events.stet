@@ -138,7 +138,7 @@ fn parse_selection(word: [u8]) -> Selection? {
   :range(min(first, second), max(first, second))
 }
 
-// UIDs and message numbers have the same form and range.
+// UIDs and sync numbers have the same form and range.
 pub fn parse_number(word: [u8]) -> Uid? {
   if word.starts_with("0") { return none }
   Uid.of(try word.parse_digits(10))

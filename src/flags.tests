@@ -49,7 +49,7 @@ test "only a flag that's on is recorded as cleared, whichever node set or cleare
   expect ours.own[recorded..].map(action => copy action.id) == ["set here", "set there"]
 }
 
-test "a setting that's known as cancelled stays so, whichever message comes first" {
+test "a setting that's known as cancelled stays so, whichever sync comes first" {
   var ours = Flags.new(), theirs = Flags.new()
   theirs.set("m", "x")
   theirs.clear("m", "x")

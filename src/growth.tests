@@ -19,7 +19,7 @@ fn each_habits() -> Habits {
 
 type Driver { cluster: Cluster, delivered: Int = 0, lines: Int = 0 }
 
-// Returns the number in the answer, if it has one, which is a UID or a message's.
+// Returns the number in the answer, if it has one, which is a UID or a sync's.
 fn Driver.handle(edit self, event: Event) -> Uid? {
   answer = @cluster.handle(event)
   @lines += 1 + answer.size
@@ -80,7 +80,7 @@ test "the nodes can catch up after a long spell, and again after swapping habits
   }) succeeds
 }
 
-// The new part of a message can be like this, since it leaves out rivals that were merged before.
+// The new part of a sync can be like this, since it leaves out rivals that were merged before.
 test "an identifier can have many UIDs to itself, and lose them one by one" {
   expect tasks.isolated(limits: cpu_for(spells: 1), () => {
     var state = State.new()

@@ -1,4 +1,4 @@
-// One node, and the messages that it sends and merges (R9).
+// One node, and the syncs that it sends and merges (R9).
 import ./changes { Changes, find_reflagged, lists_live_only_in, lists_reflagged, merge_and_report }
 import ./events { Node }
 import ./flags { Flags, are_in_step, is_union_of, knows_all_of }
@@ -21,7 +21,7 @@ pub data Host {
 
 // The version and the count of actions on flags stand for a copy of the sender's whole state at the
 // sending, and take no room. `whole` and `whole_flags` are that copy, which only proofs have.
-pub data Message {
+pub data Sync {
   sender: Node,
   version: Version,
   action_count: Size,
@@ -29,17 +29,17 @@ pub data Message {
   whole_flags: ProofOnly<Flags>,
 }
 
-// The message's copy meets R12, and is what the sender's state was at the message's version.
-pub spec fn was_sent_from(message: Message, sender: State) -> Bool {
-  meets_r12(message.whole)
-    and grew_into(message.whole, sender)
-    and message.version.claim_count == message.whole.claims.size
-    and message.version.expunged_count == message.whole.expunged.size
+// The sync's copy meets R12, and is what the sender's state was at the sync's version.
+pub spec fn was_sent_from(sync: Sync, sender: State) -> Bool {
+  meets_r12(sync.whole)
+    and grew_into(sync.whole, sender)
+    and sync.version.claim_count == sync.whole.claims.size
+    and sync.version.expunged_count == sync.whole.expunged.size
 }
 
-// The message's copy of the flags is what the sender knew after that many actions.
-pub spec fn has_flags_from(message: Message, sender: Flags) -> Bool {
-  knows_all_of(sender, message.whole_flags) and message.action_count == message.whole_flags.own.size
+// The sync's copy of the flags is what the sender knew after that many actions.
+pub spec fn has_flags_from(sync: Sync, sender: Flags) -> Bool {
+  knows_all_of(sender, sync.whole_flags) and sync.action_count == sync.whole_flags.own.size
 }
 
 // `holder` has all that `state` had at that version.
@@ -50,24 +50,24 @@ pub spec fn holds_version(holder: State, state: State, version: Version) -> Bool
     and every at in 0..version.expunged_count { holder.expunged.has(state.expunged.keys()[at]) }
 }
 
-// Merges a message, by reading from the sender's present state the part that's new here. Returns
+// Merges a sync, by reading from the sender's present state the part that's new here. Returns
 // none if R7 refuses it.
-pub fn Host.receive(edit self, message: Message, sender: State, sender_flags: Flags) -> Changes? {
-  proved require meets_r12(@mailbox.state), was_sent_from(message, sender)
+pub fn Host.receive(edit self, sync: Sync, sender: State, sender_flags: Flags) -> Changes? {
+  proved require meets_r12(@mailbox.state), was_sent_from(sync, sender)
   proved require holds_version(@mailbox.state, sender, @merged)
   proved require are_true_of(@refusals, @mailbox, sender)
-  proved require has_flags_from(message, sender_flags), are_in_step(@flags, sender_flags)
+  proved require has_flags_from(sync, sender_flags), are_in_step(@flags, sender_flags)
   spec ours = old @mailbox.state
 
   // R9: the refusal, the new state and the report are those of a merge with the whole copy.
   claim if result is none {
-    overflows(ours, message.whole, @mailbox.max_uid)
+    overflows(ours, sync.whole, @mailbox.max_uid)
       and identical(self, Host { ..old self, refusals: @refusals })
   }
 
   claim if result is not none {
-    merges_to(@mailbox.state, ours, message.whole, @mailbox.max_uid)
-      and is_union_of(@flags, old @flags, message.whole_flags)
+    merges_to(@mailbox.state, ours, sync.whole, @mailbox.max_uid)
+      and is_union_of(@flags, old @flags, sync.whole_flags)
   }
 
   claim if result is some(changes) {
@@ -78,8 +78,8 @@ pub fn Host.receive(edit self, message: Message, sender: State, sender_flags: Fl
 
   // What has been merged stays counted, so it's never read again.
   claim if result is not none {
-    @merged.claim_count == max(old @merged.claim_count, message.version.claim_count)
-      and @merged.expunged_count == max(old @merged.expunged_count, message.version.expunged_count)
+    @merged.claim_count == max(old @merged.claim_count, sync.version.claim_count)
+      and @merged.expunged_count == max(old @merged.expunged_count, sync.version.expunged_count)
   }
 
   claim meets_r12(@mailbox.state) and holds_version(@mailbox.state, sender, @merged)
@@ -87,34 +87,34 @@ pub fn Host.receive(edit self, message: Message, sender: State, sender_flags: Fl
   claim are_in_step(@flags, sender_flags) and knows_all_of(@flags, old @flags)
   claim @mailbox.max_uid == old @mailbox.max_uid and @is_up == old @is_up
 
-  if @refusals.rule_out(@mailbox.state, message.version) {
-    proof ruled_out_overflows(@refusals, @mailbox, sender, message.whole)
+  if @refusals.rule_out(@mailbox.state, sync.version) {
+    proof ruled_out_overflows(@refusals, @mailbox, sender, sync.whole)
     return none
   }
 
   // Leaving out what the receiver merged earlier doesn't change the union, so a merge takes time
   // only for what's new.
-  news = sender.added_between(@merged, message.version)
-  proof news_completes_union(ours, news, message, sender, @merged)
-  proof same_union_has_same_highest(ours, news, message.whole)
+  news = sender.added_between(@merged, sync.version)
+  proof news_completes_union(ours, news, sync, sender, @merged)
+  proof same_union_has_same_highest(ours, news, sync.whole)
   spec movers = homeless_in_order(ours, news)
-  proof same_union_has_same_movers(ours, news, message.whole, movers)
+  proof same_union_has_same_movers(ours, news, sync.whole, movers)
   changes = merge_and_report(edit @mailbox, news) catch Overflow { shortfall } {
-    @refusals.add(message.version, Refusal {
-      expunges_needed: @mailbox.state.expunged.size + message.version.expunged_count + shortfall,
+    @refusals.add(sync.version, Refusal {
+      expunges_needed: @mailbox.state.expunged.size + sync.version.expunged_count + shortfall,
       ours: proof_only(@mailbox.state),
-      theirs: message.whole,
+      theirs: sync.whole,
     })
 
     return none
   }
 
-  prove is_merge_of(@mailbox.state, ours, message.whole, movers)
-  proof merge_keeps_r12(@mailbox.state, ours, message.whole, movers)
-  @merged = @merged.later_of(message.version)
+  prove is_merge_of(@mailbox.state, ours, sync.whole, movers)
+  proof merge_keeps_r12(@mailbox.state, ours, sync.whole, movers)
+  @merged = @merged.later_of(sync.version)
 
   // The flags come last, so that a refused merge takes none of them (R15).
-  changed = @flags.merge(sender_flags.own[..message.action_count])
+  changed = @flags.merge(sender_flags.own[..sync.action_count])
   reflagged = find_reflagged(@mailbox.state, @flags, changes.appeared, changed)
   Changes { ..changes, reflagged }
 }

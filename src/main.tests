@@ -59,7 +59,7 @@ test "the maximum refuses a delivery and a merge" with scenarios {
   )
 }
 
-test "a message waits out a split and a crash" with scenarios {
+test "a sync waits out a split and a crash" with scenarios {
   expect_run(
     "deliver A a; sync A; split; recv 1; heal; crash B; recv 1; show B; restart B; recv 1; "
       + "recv 1; drop 1; recv 1",

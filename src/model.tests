@@ -1,5 +1,5 @@
 // A slow model, written from the words of the spec, which calls nothing of the program's. It has no
-// indexes, and each message is a whole copy.
+// indexes, and each sync is a whole copy.
 import ./cluster { Cluster }
 import ./events { Event, Node, Selection }
 import ./runs { Run, random_run }
@@ -98,7 +98,7 @@ type Model {
   max_uid: Int,
   sets: Map<Text, Sets> = Map.of_pairs([("A", Sets {}), ("B", Sets {})]),
   down: Set<Text> = Set(),
-  messages: List<(Text, Sets)?> = [],
+  syncs: List<(Text, Sets)?> = [],
   is_split: Bool = false,
   settings_made: Int = 0,
   was_live: Map<(Text, Int), Text> = Map(),  // what each node's UIDs named before any of its merges
@@ -115,8 +115,8 @@ fn Model.answer(edit self, event: Event) -> List<Text> {
       [if @is_split { "net split" } else { "net heal" }]
     }
     :drop(k) => {
-      if k > @messages.size or @messages[k - 1] is none { return ["net none {k}"] }
-      @messages[k - 1] = none
+      if k > @syncs.size or @syncs[k - 1] is none { return ["net none {k}"] }
+      @syncs[k - 1] = none
       ["net dropped {k}"]
     }
     :recv(k) => @receive(k)
@@ -199,8 +199,8 @@ fn Model.answer_at(edit self, n: Str, event: Event) -> List<Text> {
     :with(_, flag) => sets.found(n, sets.live().filter(pair => sets.flags(pair.1).has(flag)))
     :without(_, flag) => sets.found(n, sets.live().filter(pair => not sets.flags(pair.1).has(flag)))
     :sync(_) => {
-      @messages.push((if n == "A" { "B" } else { "A" }, sets))
-      ["{n} sent {@messages.size}"]
+      @syncs.push((if n == "A" { "B" } else { "A" }, sets))
+      ["{n} sent {@syncs.size}"]
     }
     :crash(_) => {
       @down.add(n)
@@ -212,8 +212,8 @@ fn Model.answer_at(edit self, n: Str, event: Event) -> List<Text> {
 
 // R8, R10 and R16
 fn Model.receive(edit self, k: Int) -> List<Text> {
-  if k > @messages.size { return ["net none {k}"] }
-  (n, theirs) = copy @messages[k - 1] else return ["net none {k}"]
+  if k > @syncs.size { return ["net none {k}"] }
+  (n, theirs) = copy @syncs[k - 1] else return ["net none {k}"]
   if @is_split { return ["net cut {k}"] }
   if @down.has(n) { return ["{n} down"] }
 

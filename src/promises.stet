@@ -54,7 +54,7 @@ pub spec fn includes(larger: State, smaller: State) -> Bool {
 }
 
 // Two states have only one merge, and it's either allowed or refused. So a claim that a node's
-// state is what a message `merges_to` leaves nothing open.
+// state is what a sync `merges_to` leaves nothing open.
 pub proof fn merge_has_one_outcome(
   first: State,
   second: State,
@@ -81,7 +81,7 @@ pub proof fn merge_has_one_outcome(
 }
 
 // The heart of P7. If one state includes the other, a merge in either direction isn't refused, and
-// gives the larger. The reply to a fresh sync is such a merge, and so is any older message after
+// gives the larger. The reply to a fresh sync is such a merge, and so is any older sync after
 // it.
 pub proof fn merge_gives_the_larger(merged: State, larger: State, smaller: State, max_uid: Uid) {
   require includes(larger, smaller), is_settled(larger), larger.highest <= max_uid
@@ -121,7 +121,7 @@ spec fn has_learned_of(earlier: Flags, later: Flags, id: Id, flag: Flag, on: Boo
 }
 
 // P8, between any two moments at one node. A flag only goes off by an `unflag` that's new to the
-// node, and only comes on by a setting that is. So no late or repeated message undoes either.
+// node, and only comes on by a setting that is. So no late or repeated sync undoes either.
 pub proof fn only_news_turns_a_flag(earlier: Flags, later: Flags, id: Id, flag: Flag) {
   require knows_all_of(later, earlier), later.is_on(id, flag) != earlier.is_on(id, flag)
   claim has_learned_of(earlier, later, id, flag, on: later.is_on(id, flag))

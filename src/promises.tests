@@ -53,9 +53,9 @@ test "P6: mail is live exactly once until it's expunged, and never after" (seed:
       [label, "expunged", _, id] => _ = heard[label].expunged.add(id)
       [label, "sent", _] => sent.push(heard[label])
       [label, "merged", _] => {
-        message = sent[number_in(answer, 2) - 1]
-        heard[label].accepted.add_all(message.accepted)
-        heard[label].expunged.add_all(message.expunged)
+        sync = sent[number_in(answer, 2) - 1]
+        heard[label].accepted.add_all(sync.accepted)
+        heard[label].expunged.add_all(sync.expunged)
       }
       else => {}
     }
@@ -68,13 +68,13 @@ test "P6: mail is live exactly once until it's expunged, and never after" (seed:
   }
 }
 
-// Sends the node's state, and returns the message's number if the other node merges it.
+// Sends the node's state, and returns the sync's number if the other node merges it.
 fn sync_across(edit cluster: Cluster, sender: Node) -> Int? {
   number = number_in(cluster.handle(:sync(sender))[0], 2)
   if cluster.handle(:recv(number))[0].contains("merged") { number } else { none }
 }
 
-test "P7 and P9: after a round trip both nodes agree, and older messages change nothing" (
+test "P7 and P9: after a round trip both nodes agree, and older syncs change nothing" (
   seed: u64,
   starts_at_a: Bool,
 ) {

@@ -41,8 +41,8 @@ pub fn Refusals.add(edit self, version: Version, take refusal: Refusal) {
   @latest = version
 }
 
-// Whether a message is sure to be refused. A repeat is judged by its own refusal, and a fresh
-// message by the latest.
+// Whether a sync is sure to be refused. A repeat is judged by its own refusal, and a fresh
+// sync by the latest.
 pub fn Refusals.rule_out(self, ours: State, version: Version) -> Bool {
   @still_stands(version, ours, version) or @still_stands(@latest, ours, version)
 }

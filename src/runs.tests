@@ -10,7 +10,7 @@ const ids: List<Text> = ["a", "A", "ab", "b", "-", ".", "_", "9", "10", "z", "m"
 const flags: List<Text> = ["\\seen", "\\seen", "\\seen", "$seen", "seen", "\\deleted", "_"]
 
 // Half of the runs have so few UIDs that they may run out. Identifiers repeat, as on a retry, and
-// messages are received late, twice or never. Events about flags and `follow` come on top of the 80
+// syncs are received late, twice or never. Events about flags and `follow` come on top of the 80
 // others.
 pub fn random_run(seed: u64) -> Run {
   var rng = random.new(seed), events = List<Event>(), sent = 0

@@ -2,7 +2,7 @@
 # Runs large inputs through the built program, $PROGRAM. It runs in an empty folder.
 set -eu
 
-# Every message stays in flight. If each held a copy, these rounds would need terabytes.
+# Every sync stays in flight. If each held a copy, these rounds would need terabytes.
 awk 'BEGIN {
   for (i = 1; i <= 100000; i++)
     print "deliver A m" i "\nsync A\nrecv " 2 * i - 1 "\nsync B\nrecv " 2 * i
@@ -12,7 +12,7 @@ awk 'BEGIN {
 tail -n 2 out > last
 printf 'B merged 1\nB uid 100000 m100000\n' | diff - last
 
-# Each round expunges too, and receives the first message again. If a merge read what it had merged
+# Each round expunges too, and receives the first sync again. If a merge read what it had merged
 # before, these rounds would take hours.
 awk 'BEGIN {
   for (i = 1; i <= 100000; i++)
@@ -58,7 +58,7 @@ done
 "$PROGRAM" --max-uid 299999 < in > out
 grep -qx 'B overflow 1' out
 
-# With one UID too few, the same nodes go on syncing, and each message is refused.
+# With one UID too few, the same nodes go on syncing, and each sync is refused.
 awk 'BEGIN {
   for (i = 1; i <= 100000; i++) print "deliver A a" i "\ndeliver B b" i
   for (i = 1; i <= 10000; i++) print "sync A\nrecv " i
@@ -68,7 +68,7 @@ timeout 60 "$PROGRAM" --max-uid 299999 < in > out
 [ "$(grep -c '^B overflow ' out)" -eq 10000 ]
 grep -qx 'B merged 1' out
 
-# Each round sets a flag too, with every message left in flight.
+# Each round sets a flag too, with every sync left in flight.
 awk 'BEGIN {
   for (i = 1; i <= 200000; i++)
     print "deliver A m" i "\nflag A " i " \\Seen\nsync A\nrecv " 2 * i - 1 "\nsync B\nrecv " 2 * i

@@ -1,4 +1,4 @@
-// Why merging only the new part of a message is the same as merging all of it.
+// Why merging only the new part of a sync is the same as merging all of it.
 part of host
 
 // `news` and `whole` have the same union with `ours`.
@@ -16,24 +16,23 @@ spec fn has_same_union(ours: State, news: State, whole: State) -> Bool {
 proof fn news_completes_union(
   ours: State,
   news: State,
-  message: Message,
+  sync: Sync,
   sender: State,
   merged: Version,
 ) {
-  require was_sent_from(message, sender), holds_version(ours, sender, merged)
+  require was_sent_from(sync, sender), holds_version(ours, sender, merged)
   require every made: Claim {
-    news.claims.has(made) == any at in merged.claim_count..message.version.claim_count {
-      sender.claims.key_at(at) == made
-    }
+    news.claims.has(made)
+      == any at in merged.claim_count..sync.version.claim_count { sender.claims.key_at(at) == made }
   }
 
   require every id: Id {
-    news.expunged.has(id) == any at in merged.expunged_count..message.version.expunged_count {
+    news.expunged.has(id) == any at in merged.expunged_count..sync.version.expunged_count {
       sender.expunged.key_at(at) == id
     }
   }
 
-  claim has_same_union(ours, news, message.whole)
+  claim has_same_union(ours, news, sync.whole)
 }
 
 proof fn same_union_has_same_highest(ours: State, news: State, whole: State) {

@@ -5,9 +5,9 @@ spec fn state_at(cluster: Cluster, node: Node) -> State { cluster.host(node).mai
 
 // The event is a `recv` that passes the checks of R10.
 spec fn arrives(cluster: Cluster, number: Int) -> Bool {
-  cluster.in_flight.get(number) is some(message)
+  cluster.in_flight.get(number) is some(sync)
     and not cluster.is_split
-    and cluster.host(peer_of(message.sender)).is_up
+    and cluster.host(peer_of(sync.sender)).is_up
 }
 
 spec fn may_change(cluster: Cluster, event: Event, node: Node) -> Bool {
@@ -33,8 +33,7 @@ spec fn expunges_only_as_asked(before: Cluster, after: Cluster, event: Event, no
   every id in state_at(after, node).expunged {
     state_at(before, node).expunged.has(id) or match event {
       :expunge(at, uid) => at == node and state_at(before, node).resolve(uid) == :live(id)
-      :recv(number) =>
-        before.in_flight.get(number) is some(message) and message.whole.expunged.has(id)
+      :recv(number) => before.in_flight.get(number) is some(sync) and sync.whole.expunged.has(id)
       else => false
     }
   }
@@ -46,10 +45,10 @@ spec fn expunges_only_as_asked(before: Cluster, after: Cluster, event: Event, no
 spec fn sends_only_on_sync(before: Cluster, after: Cluster, event: Event) -> Bool {
   if event is :sync(node) and before.host(node).is_up {
     after.sent_count == before.sent_count + 1
-      and after.in_flight.get(after.sent_count) is some(message)
-      and message.sender == node
-      and identical(message.whole, state_at(before, node))
-      and identical(message.whole_flags, before.host(node).flags)
+      and after.in_flight.get(after.sent_count) is some(sync)
+      and sync.sender == node
+      and identical(sync.whole, state_at(before, node))
+      and identical(sync.whole_flags, before.host(node).flags)
   } else {
     after.sent_count == before.sent_count
   }
@@ -68,13 +67,13 @@ spec fn keeps_syncs_until_dropped(before: Cluster, after: Cluster, event: Event)
 
 // The receiver has merged all of the sync and the lines say what changed, or else R7 refuses it.
 spec fn merges_or_overflows(before: Cluster, after: Cluster, number: Int, lines: [Text]) -> Bool {
-  message = before.in_flight.get(number) else return false
-  node = peer_of(message.sender)
+  sync = before.in_flight.get(number) else return false
+  node = peer_of(sync.sender)
   ours = before.host(node).mailbox
-  (merges_to(state_at(after, node), ours.state, message.whole, ours.max_uid)
-      and is_union_of(after.host(node).flags, before.host(node).flags, message.whole_flags)
+  (merges_to(state_at(after, node), ours.state, sync.whole, ours.max_uid)
+      and is_union_of(after.host(node).flags, before.host(node).flags, sync.whole_flags)
       and announces(lines, node, number, before.host(node), after.host(node)))
-    or (overflows(ours.state, message.whole, ours.max_uid)
+    or (overflows(ours.state, sync.whole, ours.max_uid)
       and identical(after.host(node).mailbox, ours)
       and identical(after.host(node).flags, before.host(node).flags)
       and lines == ["{node.label} overflow {number}"])
@@ -97,7 +96,7 @@ spec fn says_why_it_cannot_arrive(lines: [Text], cluster: Cluster, number: Int) 
   match cluster.in_flight.get(number) {
     none => lines == ["net none {number}"]
     some(_) if cluster.is_split => lines == ["net cut {number}"]
-    some(message) => lines == ["{peer_of(message.sender).label} down"]
+    some(sync) => lines == ["{peer_of(sync.sender).label} down"]
   }
 }
 
