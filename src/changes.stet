@@ -2,12 +2,20 @@
 import ./flags { Flags, agree_on, has_none }
 import ./homeless { homeless_in_order }
 import ./mailbox { Mailbox, Overflow, is_merge_of }
+import ./replica { Replica }
 import ./state { Claim, Id, State, grew_into, has_no_gaps, has_rival, is_ascending }
 
 pub data Changes { vanished: List<Claim>, appeared: List<Claim>, reflagged: List<Claim> = [] }
 
+// These are exactly the changes between the two moments.
+pub spec fn lists_changes(changes: Changes, before: Replica, after: Replica) -> Bool {
+  lists_live_only_in(changes.vanished, before.mailbox.state, not_in: after.mailbox.state)
+    and lists_live_only_in(changes.appeared, after.mailbox.state, not_in: before.mailbox.state)
+    and lists_reflagged(changes.reflagged, before, after)
+}
+
 // The list ascends, and has exactly the UIDs that are live in one state and not in the other.
-pub spec fn lists_live_only_in(list: [Claim], state: State, not_in: State) -> Bool {
+spec fn lists_live_only_in(list: [Claim], state: State, not_in: State) -> Bool {
   is_ascending(list) and every made: Claim {
     list.has(made)
       == (state.resolve(made.uid) == :live(made.id) and not_in.resolve(made.uid) is not :live(_))
@@ -15,20 +23,14 @@ pub spec fn lists_live_only_in(list: [Claim], state: State, not_in: State) -> Bo
 }
 
 // R16: the list ascends, and has exactly the live UIDs whose flags differ from before.
-pub spec fn lists_reflagged(
-  list: [Claim],
-  before: State,
-  had: Flags,
-  after: State,
-  flags: Flags,
-) -> Bool {
+spec fn lists_reflagged(list: [Claim], before: Replica, after: Replica) -> Bool {
   is_ascending(list) and every made: Claim {
     list.has(made)
-      == (after.resolve(made.uid) == :live(made.id)
-        and if before.resolve(made.uid) is :live(_) {
-          not agree_on(had, flags, made.id)
+      == (after.mailbox.state.resolve(made.uid) == :live(made.id)
+        and if before.mailbox.state.resolve(made.uid) is :live(_) {
+          not agree_on(before.flags, after.flags, made.id)
         } else {
-          not has_none(flags, made.id)
+          not has_none(after.flags, made.id)
         })
   }
 }

@@ -1,13 +1,13 @@
 // The two nodes and the network between them, and what each event does to them. The terms that the
 // claims use are defined in specs/cluster.stet.
 import ./answers { flags_line, spells }
-import ./changes { Changes, lists_live_only_in, lists_reflagged }
+import ./changes { Changes, lists_changes }
 import ./events { Event, Flag, Node, Selection }
-import ./flags { Flags, are_in_step, is_union_of, knows_all_of, records_no_idle_clear, turns }
-import ./host { Host, Sync, has_flags_from, holds_version, was_sent_from }
+import ./flags { Flags, is_union_of, knows_all_of, records_no_idle_clear, turns }
+import ./host { Host, is_in_step_with }
 import ./mailbox { Mailbox, merges_to, overflows }
 import ./promises { growth_keeps_names, keeps_names, live_mail_stays_first }
-import ./refusals { are_true_of }
+import ./replica { Replica, Sync, was_sent_from }
 import ./state {
   Claim, Id, Resolution, State, Uid, grew_into, has_no_gaps, is_first_claimant, is_settled, knows,
   meets_r12,
@@ -23,29 +23,20 @@ pub type Cluster {
   is_split: Bool = false,
 }
   // R12 holds at both nodes, after every event.
-  claim meets_r12(@a.mailbox.state) and meets_r12(@b.mailbox.state)
-  // Each node has all that it counts as merged.
-  claim holds_version(@a.mailbox.state, @b.mailbox.state, @a.merged)
-  claim holds_version(@b.mailbox.state, @a.mailbox.state, @b.merged)
-  // Each refusal that a node remembers was of earlier states of the two nodes.
-  claim are_true_of(@a.refusals, @a.mailbox, @b.mailbox.state)
-  claim are_true_of(@b.refusals, @b.mailbox, @a.mailbox.state)
-  // Each sync's version still stands for the state that was sent.
+  claim meets_r12(@a.replica.mailbox.state) and meets_r12(@b.replica.mailbox.state)
+  claim is_in_step_with(@a, @b.replica) and is_in_step_with(@b, @a.replica)
+  // Each sync's version still stands for the replica that was sent.
   claim every _, sync in @in_flight {
-    was_sent_from(sync, if sync.sender == :a { @a.mailbox.state } else { @b.mailbox.state })
+    was_sent_from(sync, if sync.sender == :a { @a.replica } else { @b.replica })
   }
-  claim every _, sync in @in_flight {
-    has_flags_from(sync, if sync.sender == :a { @a.flags } else { @b.flags })
-  }
-  // Each node has heard the other's first actions on flags, and no others.
-  claim are_in_step(@a.flags, @b.flags)
   // Syncs are numbered in order of sending, so a new one never replaces another.
   claim every number, _ in @in_flight { 1 <= number <= @sent_count }
 
 pub fn Cluster.new(max_uid: Uid) -> Cluster {
-  claim result.a.mailbox.max_uid == max_uid and result.b.mailbox.max_uid == max_uid
+  claim result.a.replica.mailbox.max_uid == max_uid and result.b.replica.mailbox.max_uid == max_uid
 
-  Cluster { a: Host { mailbox: Mailbox.new(max_uid) }, b: Host { mailbox: Mailbox.new(max_uid) } }
+  empty = Host { replica: Replica { mailbox: Mailbox.new(max_uid) } }
+  Cluster { a: empty, b: empty }
 }
 
 // Returns the lines of the answer.
@@ -76,7 +67,8 @@ pub fn Cluster.handle(edit self, event: Event) -> List<Text> {
   // R1 and R11: only a node's own deliveries, expunges and merges change its mailbox, and only
   // while it's up. So a crash loses nothing, and no event about flags touches the mail (P10).
   claim every node: Node {
-    may_change(before, event, node) or identical(@host(node).mailbox, before.host(node).mailbox)
+    may_change(before, event, node)
+      or identical(@replica(node).mailbox, before.replica(node).mailbox)
   }
 
   // A node forgets nothing. With R12, that gives P5: no UID comes to name other mail, and any that
@@ -94,7 +86,7 @@ pub fn Cluster.handle(edit self, event: Event) -> List<Text> {
   claim if event is :deliver(node, id)
       and before.host(node).is_up
       and not knows(state_at(before, node), id)
-      and state_at(before, node).highest < before.host(node).mailbox.max_uid {
+      and state_at(before, node).highest < before.replica(node).mailbox.max_uid {
     uid = state_at(before, node).highest + 1
     result == ["{node.label} uid {uid} {id}"] and state_at(self, node).resolve(uid) == :live(id)
   }
@@ -119,30 +111,33 @@ pub fn Cluster.handle(edit self, event: Event) -> List<Text> {
   claim if event is :flag(node, uids, flag) | :unflag(node, uids, flag)
       and before.host(node).is_up {
     turns_on = event is :flag(_, _, _)
-    has_turned(before.host(node), @host(node).flags, uids, flag, on: turns_on)
-      and shows_turned(before.host(node), @host(node).flags, uids, flag, on: turns_on)
+    has_turned(before.replica(node), @replica(node).flags, uids, flag, on: turns_on)
+      and shows_turned(before.replica(node), @replica(node).flags, uids, flag, on: turns_on)
   }
 
   // P14: clearing a flag that's off on all the selected mail changes nothing.
-  claim if event is :unflag(node, uids, flag) and is_off_for_all(before.host(node), uids, flag) {
+  claim if event is :unflag(node, uids, flag) and is_off_for_all(before.replica(node), uids, flag) {
     identical(self, before)
   }
 
   // P14: and no event keeps a record of clearing a flag for a message on which it was off.
   claim every node: Node {
-    records_no_idle_clear(before.host(node).flags, @host(node).flags)
+    records_no_idle_clear(before.replica(node).flags, @replica(node).flags)
   }
 
   // R13 and R15: only those and its merges change a node's flags, and it forgets no action.
   claim every node: Node {
-    may_change_flags(before, event, node) or identical(@host(node).flags, before.host(node).flags)
+    may_change_flags(before, event, node)
+      or identical(@replica(node).flags, before.replica(node).flags)
   }
 
-  claim every node: Node { knows_all_of(@host(node).flags, before.host(node).flags) }
+  claim every node: Node {
+    knows_all_of(@replica(node).flags, before.replica(node).flags)
+  }
 
   // The maximum stays as it was given.
   claim every node: Node {
-    @host(node).mailbox.max_uid == before.host(node).mailbox.max_uid
+    @replica(node).mailbox.max_uid == before.replica(node).mailbox.max_uid
   }
 
   // A sync could only panic if it were the 2^56th.
@@ -152,11 +147,11 @@ pub fn Cluster.handle(edit self, event: Event) -> List<Text> {
   if node_needed_by(event) is some(node) and not @host(node).is_up { return [answers.down(node)] }
 
   match event {
-    :deliver(node, id) => [answers.delivery(node, id, @host(node).mailbox.deliver(id))]
-    :expunge(node, uid) => [answers.expunge(node, uid, @host(node).mailbox.expunge(uid))]
-    :fetch(node, uid) => [answers.resolution(node, uid, @host(node).mailbox.state.resolve(uid))]
-    :follow(node, uid) => [follow(node, uid, @host(node).mailbox.state)]
-    :show(node) => show(node, @host(node).mailbox.state)
+    :deliver(node, id) => [answers.delivery(node, id, @replica(node).mailbox.deliver(id))]
+    :expunge(node, uid) => [answers.expunge(node, uid, @replica(node).mailbox.expunge(uid))]
+    :fetch(node, uid) => [answers.resolution(node, uid, @replica(node).mailbox.state.resolve(uid))]
+    :follow(node, uid) => [follow(node, uid, @replica(node).mailbox.state)]
+    :show(node) => show(node, @replica(node).mailbox.state)
     :flag(node, uids, flag) => @turn(node, uids, flag, turns_on: true)
     :unflag(node, uids, flag) => @turn(node, uids, flag, turns_on: false)
     :flags(node, uids) => @list_flags(node, uids, @selected(node, uids))
@@ -204,16 +199,18 @@ fn Cluster.host(self, node: Node) -> edit Host {
   if node == :a { @a } else { @b }
 }
 
+fn Cluster.replica(self, node: Node) -> edit Replica { @host(node).replica }
+
 fn Cluster.turn(edit self, node: Node, uids: Selection, flag: Flag, turns_on: Bool) -> List<Text> {
-  claim has_turned((old self).host(node), @host(node).flags, uids, flag, on: turns_on)
-  claim shows_turned((old self).host(node), @host(node).flags, uids, flag, on: turns_on)
+  claim has_turned((old self).replica(node), @replica(node).flags, uids, flag, on: turns_on)
+  claim shows_turned((old self).replica(node), @replica(node).flags, uids, flag, on: turns_on)
 
   live = @selected(node, uids)
   prove every id: Id {
     is_selected(state_at(self, node), uids, id) == any made in live { made.id == id }
   }
 
-  @host(node).flags.turn_each(live, flag, turns_on)
+  @replica(node).flags.turn_each(live, flag, turns_on)
   @list_flags(node, uids, live)
 }
 
@@ -224,7 +221,7 @@ fn Cluster.selected(self, node: Node, uids: Selection) -> List<Claim> {
       == (selects(uids, made.uid) and state_at(self, node).resolve(made.uid) == :live(made.id))
   }
 
-  state = @host(node).mailbox.state
+  state = @replica(node).mailbox.state
   match uids {
     :one(uid) => state.live_between(uid, uid)
     :range(low, high) => state.live_between(low, high)
@@ -233,27 +230,27 @@ fn Cluster.selected(self, node: Node, uids: Selection) -> List<Claim> {
 
 // The answer to `flag`, `unflag` and `flags`, given the selected UIDs that are live.
 fn Cluster.list_flags(self, node: Node, uids: Selection, live: [Claim]) -> List<Text> {
-  host = @host(node)
-  :one(uid) = uids else return answers.found(node, live, host.flags)
-  made = live.first() else return [answers.resolution(node, uid, host.mailbox.state.resolve(uid))]
-  [answers.flags_line(node, made, host.flags)]
+  replica = @replica(node)
+  :one(uid) = uids else return answers.found(node, live, replica.flags)
+  made =
+    live.first() else return [answers.resolution(node, uid, replica.mailbox.state.resolve(uid))]
+  [answers.flags_line(node, made, replica.flags)]
 }
 
 fn Cluster.search(self, node: Node, flag: Flag, is_on: Bool) -> List<Text> {
-  host = @host(node)
-  found = host.mailbox.state.all_live().filter(made => host.flags.is_on(made.id, flag) == is_on)
-  answers.found(node, found, host.flags)
+  replica = @replica(node)
+  found =
+    replica.mailbox.state.all_live().filter(made => replica.flags.is_on(made.id, flag) == is_on)
+  answers.found(node, found, replica.flags)
 }
 
 fn Cluster.sync(edit self, node: Node) -> Text {
   @sent_count += 1
-  state = @host(node).mailbox.state
+  replica = @replica(node)
   @in_flight[@sent_count] = Sync {
     sender: node,
-    version: state.version(),
-    action_count: @host(node).flags.own.size,
-    whole: proof_only(state),
-    whole_flags: proof_only(@host(node).flags),
+    version: replica.version(),
+    whole: proof_only(replica),
   }
 
   answers.sent(node, @sent_count)
@@ -266,16 +263,15 @@ fn Cluster.receive(edit self, number: Int) -> List<Text> {
   if not @host(node).is_up { return [answers.down(node)] }
 
   changes = @merge(sync) else return [answers.overflow(node, number)]
-  answers.merged(node, number, changes, @host(node).flags)
+  answers.merged(node, number, changes, @replica(node).flags)
 }
 
 fn Cluster.merge(edit self, sync: Sync) -> Changes? {
-  proved require was_sent_from(sync, @host(sync.sender).mailbox.state)
-  proved require has_flags_from(sync, @host(sync.sender).flags)
+  proved require was_sent_from(sync, @replica(sync.sender))
 
   match sync.sender {
-    :a => @b.receive(sync, sender: @a.mailbox.state, sender_flags: @a.flags)
-    :b => @a.receive(sync, sender: @b.mailbox.state, sender_flags: @b.flags)
+    :a => @b.receive(sync, sender: @a.replica)
+    :b => @a.receive(sync, sender: @b.replica)
   }
 }
 

@@ -4,7 +4,7 @@
 // most. So a merge that was n UIDs short stays refused until the two sides have n more expunges.
 import ./homeless { are_homeless_in_order, goes_before, has_rival_in_either, is_homeless }
 import ./mailbox { Mailbox, overflows }
-import ./state { Claim, Id, State, Uid, Version, grew_into, has_no_gaps, is_claimed, knows }
+import ./state { Claim, Id, State, Uid, MailVersion, grew_into, has_no_gaps, is_claimed, knows }
 
 part proofs/refusals
 
@@ -12,7 +12,10 @@ part proofs/refusals
 pub data Refusal { expunges_needed: Int, ours: ProofOnly<State>, theirs: ProofOnly<State> }
 
 // Each refusal is kept under the sender's version.
-pub data Refusals { by_version: Map<Version, Refusal> = Map(), latest: Version = Version {} }
+pub data Refusals {
+  by_version: Map<MailVersion, Refusal> = Map(),
+  latest: MailVersion = MailVersion {},
+}
 
 pub spec fn are_true_of(refusals: Refusals, mailbox: Mailbox, sender: State) -> Bool {
   every version, refusal in refusals.by_version {
@@ -36,18 +39,18 @@ spec fn need_plus_expunges(ours: State, theirs: State, movers: [Id]) -> Int {
   max(ours.highest, theirs.highest) + movers.size + ours.expunged.size + theirs.expunged.size
 }
 
-pub fn Refusals.add(edit self, version: Version, take refusal: Refusal) {
+pub fn Refusals.add(edit self, version: MailVersion, take refusal: Refusal) {
   @by_version[version] = refusal
   @latest = version
 }
 
 // Whether a sync is sure to be refused. A repeat is judged by its own refusal, and a fresh
 // sync by the latest.
-pub fn Refusals.rule_out(self, ours: State, version: Version) -> Bool {
+pub fn Refusals.rule_out(self, ours: State, version: MailVersion) -> Bool {
   @still_stands(version, ours, version) or @still_stands(@latest, ours, version)
 }
 
-fn Refusals.still_stands(self, refused: Version, ours: State, version: Version) -> Bool {
+fn Refusals.still_stands(self, refused: MailVersion, ours: State, version: MailVersion) -> Bool {
   refusal = @by_version.get(refused) else return false
   version.later_of(refused) == version
     and ours.expunged.size + version.expunged_count < refusal.expunges_needed

@@ -1,4 +1,5 @@
-// A set of claims and a set of expunged identifiers (R1), and what a UID means in them (R3).
+// The state of a mailbox: a set of claims and a set of expunged identifiers, and what a UID means
+// in them (R3). Flags are no part of it. A node's whole state is in replica.stet.
 
 pub const highest_possible_uid = 4_294_967_295
 
@@ -14,7 +15,7 @@ pub type Resolution = unclaimed | retired | gone | live(Id)
 
 // A moment in one state's life, as the sizes that its sets had. They only grow, and keep their
 // items in the order of adding, so the state at that moment can always be read back.
-pub data Version { claim_count: Size = 0, expunged_count: Size = 0 }
+pub data MailVersion { claim_count: Size = 0, expunged_count: Size = 0 }
 
 // Of several, it keeps the one that came first, which is the mail that the UID used to name (R18).
 type Claimants = one(Id) | several(first: Id)
@@ -66,7 +67,7 @@ pub type State {
     @live_uids.has(uid) == (@claimants.get(uid) is some(:one(id)) and not @expunged.has(id))
   }
   claim @retired_count == @claimants.values().count(found => found is :several(_))
-  // Both sets only grow, at their ends, which is what lets a Version stand for an earlier state.
+  // Both sets only grow, at their ends, so a MailVersion can stand for an earlier state.
   claim every method { grew_into(old self, self) }
 
 // Each set of `later` begins with the items of `earlier`, in the same order.
@@ -180,8 +181,8 @@ pub spec fn is_numbered(made: Claim, ids: [Id], after: Int) -> Bool {
   after < made.uid <= after + ids.size and made.id == ids[made.uid - after - 1]
 }
 
-pub fn Version.later_of(self, other: Version) -> Version {
-  Version {
+pub fn MailVersion.later_of(self, other: MailVersion) -> MailVersion {
+  MailVersion {
     claim_count: max(@claim_count, other.claim_count),
     expunged_count: max(@expunged_count, other.expunged_count),
   }
@@ -314,12 +315,12 @@ pub fn State.uncontested_uids(self, id: Id) -> List<Uid> {
   held.uncontested.keys()
 }
 
-pub fn State.version(self) -> Version {
-  Version { claim_count: @claims.size, expunged_count: @expunged.size }
+pub fn State.version(self) -> MailVersion {
+  MailVersion { claim_count: @claims.size, expunged_count: @expunged.size }
 }
 
 // What this state had at `until`, and didn't have at `since`.
-pub fn State.added_between(self, since: Version, until: Version) -> State {
+pub fn State.added_between(self, since: MailVersion, until: MailVersion) -> State {
   require until.claim_count <= @claims.size, until.expunged_count <= @expunged.size
   claim every made: Claim {
     result.claims.has(made)

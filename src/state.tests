@@ -62,7 +62,7 @@ test "an earlier version can be read back, in whole or in part" {
   second = state.version()
   state.add_all(state_of([(1, "c")], expunged: ["b"]))
 
-  expect state.added_between(Version {}, first) == state_of([(1, "a")])
+  expect state.added_between(MailVersion {}, first) == state_of([(1, "a")])
   expect state.added_between(first, second) == state_of([(2, "b")], expunged: ["a"])
   expect state.added_between(second, first) == State.new()
 }
@@ -72,6 +72,6 @@ test "adding what a state already has doesn't move its version" {
   before = state.version()
   state.add_all(state_of([(2, "b"), (1, "a")], expunged: ["a", "b"]))
   expect state.version() == before
-  expect state.added_between(Version {}, Version { claim_count: 1, expunged_count: 1 })
+  expect state.added_between(MailVersion {}, MailVersion { claim_count: 1, expunged_count: 1 })
     == state_of([(1, "a")], expunged: ["b"])
 }

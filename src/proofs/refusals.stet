@@ -5,13 +5,13 @@ pub proof fn ruled_out_overflows(
   refusals: Refusals,
   mailbox: Mailbox,
   sender: State,
-  whole: State,
+  theirs: State,
 ) {
-  require are_true_of(refusals, mailbox, sender), grew_into(whole, sender)
-  require refusals.rule_out(mailbox.state, whole.version())
-  claim overflows(mailbox.state, whole, mailbox.max_uid)
+  require are_true_of(refusals, mailbox, sender), grew_into(theirs, sender)
+  require refusals.rule_out(mailbox.state, theirs.version())
+  claim overflows(mailbox.state, theirs, mailbox.max_uid)
 
-  version = whole.version()
+  version = theirs.version()
   refused = if refusals.still_stands(version, mailbox.state, version) {
     version
   } else {
@@ -19,16 +19,18 @@ pub proof fn ruled_out_overflows(
   }
 
   refusal = refusals.by_version[refused]
-  prove grew_into(refusal.theirs, whole)
-  movers = homeless_among(mailbox.state, whole, mailbox.state.claims.keys() + whole.claims.keys())
-  prove are_homeless_in_order(mailbox.state, whole, movers)
+  prove grew_into(refusal.theirs, theirs)
+  movers = homeless_among(mailbox.state, theirs, mailbox.state.claims.keys() + theirs.claims.keys())
+  prove are_homeless_in_order(mailbox.state, theirs, movers)
   prove every earlier: List<Id> {
     if are_homeless_in_order(refusal.ours, refusal.theirs, earlier) {
       need_plus_expunges(refusal.ours, refusal.theirs, earlier)
-        <= need_plus_expunges(mailbox.state, whole, movers)
+        <= need_plus_expunges(mailbox.state, theirs, movers)
     }
   } by {
-    need_falls_only_by_expunges(refusal.ours, refusal.theirs, earlier, mailbox.state, whole, movers)
+    need_falls_only_by_expunges(
+      refusal.ours, refusal.theirs, earlier, mailbox.state, theirs, movers,
+    )
   }
 }
 

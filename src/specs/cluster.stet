@@ -1,7 +1,7 @@
 // The terms that the claims on `Cluster.handle` use. None of this runs.
 part of cluster
 
-spec fn state_at(cluster: Cluster, node: Node) -> State { cluster.host(node).mailbox.state }
+spec fn state_at(cluster: Cluster, node: Node) -> State { cluster.replica(node).mailbox.state }
 
 // The event is a `recv` that passes the checks of R10.
 spec fn arrives(cluster: Cluster, number: Int) -> Bool {
@@ -33,7 +33,8 @@ spec fn expunges_only_as_asked(before: Cluster, after: Cluster, event: Event, no
   every id in state_at(after, node).expunged {
     state_at(before, node).expunged.has(id) or match event {
       :expunge(at, uid) => at == node and state_at(before, node).resolve(uid) == :live(id)
-      :recv(number) => before.in_flight.get(number) is some(sync) and sync.whole.expunged.has(id)
+      :recv(number) =>
+        before.in_flight.get(number) is some(sync) and sync.whole.mailbox.state.expunged.has(id)
       else => false
     }
   }
@@ -47,8 +48,7 @@ spec fn sends_only_on_sync(before: Cluster, after: Cluster, event: Event) -> Boo
     after.sent_count == before.sent_count + 1
       and after.in_flight.get(after.sent_count) is some(sync)
       and sync.sender == node
-      and identical(sync.whole, state_at(before, node))
-      and identical(sync.whole_flags, before.host(node).flags)
+      and identical(sync.whole, before.replica(node))
   } else {
     after.sent_count == before.sent_count
   }
@@ -69,25 +69,22 @@ spec fn keeps_syncs_until_dropped(before: Cluster, after: Cluster, event: Event)
 spec fn merges_or_overflows(before: Cluster, after: Cluster, number: Int, lines: [Text]) -> Bool {
   sync = before.in_flight.get(number) else return false
   node = peer_of(sync.sender)
-  ours = before.host(node).mailbox
-  (merges_to(state_at(after, node), ours.state, sync.whole, ours.max_uid)
-      and is_union_of(after.host(node).flags, before.host(node).flags, sync.whole_flags)
-      and announces(lines, node, number, before.host(node), after.host(node)))
-    or (overflows(ours.state, sync.whole, ours.max_uid)
-      and identical(after.host(node).mailbox, ours)
-      and identical(after.host(node).flags, before.host(node).flags)
+  ours = before.replica(node)
+  theirs = sync.whole
+  now = after.replica(node)
+  max_uid = ours.mailbox.max_uid
+  (merges_to(now.mailbox.state, ours.mailbox.state, theirs.mailbox.state, max_uid)
+      and is_union_of(now.flags, ours.flags, theirs.flags)
+      and announces(lines, node, number, ours, now))
+    or (overflows(ours.mailbox.state, theirs.mailbox.state, max_uid)
+      and identical(now, ours)
       and lines == ["{node.label} overflow {number}"])
 }
 
 // The lines are the answer of R8 and R16 to a merge that took the node from `before` to `after`.
-spec fn announces(lines: [Text], node: Node, number: Int, before: Host, after: Host) -> Bool {
+spec fn announces(lines: [Text], node: Node, number: Int, before: Replica, after: Replica) -> Bool {
   any changes: Changes {
-    lists_live_only_in(changes.vanished, before.mailbox.state, not_in: after.mailbox.state)
-      and lists_live_only_in(changes.appeared, after.mailbox.state, not_in: before.mailbox.state)
-      and lists_reflagged(
-        changes.reflagged, before.mailbox.state, before.flags, after.mailbox.state, after.flags,
-      )
-      and spells(lines, node, number, changes, after.flags)
+    lists_changes(changes, before, after) and spells(lines, node, number, changes, after.flags)
   }
 }
 
@@ -114,15 +111,15 @@ spec fn is_selected(state: State, uids: Selection, id: Id) -> Bool {
   any uid: Uid { selects(uids, uid) and state.resolve(uid) == :live(id) }
 }
 
-spec fn is_off_for_all(host: Host, uids: Selection, flag: Flag) -> Bool {
+spec fn is_off_for_all(replica: Replica, uids: Selection, flag: Flag) -> Bool {
   every id: Id {
-    not (is_selected(host.mailbox.state, uids, id) and host.flags.is_on(id, flag))
+    not (is_selected(replica.mailbox.state, uids, id) and replica.flags.is_on(id, flag))
   }
 }
 
 // R14: the node has made a new setting of the flag on each selected message, or cancelled all that
 // it knew of, and has done nothing else. Where the flag was off, all were cancelled already.
-spec fn has_turned(before: Host, after: Flags, uids: Selection, flag: Flag, on: Bool) -> Bool {
+spec fn has_turned(before: Replica, after: Flags, uids: Selection, flag: Flag, on: Bool) -> Bool {
   before.flags.own.is_prefix_of(after.own)
     and after.heard == before.flags.heard
     and (every at in before.flags.own.size..after.own.size {
@@ -139,7 +136,7 @@ spec fn has_turned(before: Host, after: Flags, uids: Selection, flag: Flag, on: 
 }
 
 // What that means to a client: it takes effect, and touches no other flag and no other message.
-spec fn shows_turned(before: Host, after: Flags, uids: Selection, flag: Flag, on: Bool) -> Bool {
+spec fn shows_turned(before: Replica, after: Flags, uids: Selection, flag: Flag, on: Bool) -> Bool {
   every id: Id {
     every other: Flag {
       after.is_on(id, other)
