@@ -1,11 +1,11 @@
 // What a merge changes for a node's clients (R8 and R16).
-import ./flags { Flags, agree_on, has_none }
+import ./flags { Action, Flags, agree_on, can_merge, has_merged, has_none }
 import ./homeless { homeless_in_order }
 import ./mailbox { Mailbox, Overflow, is_merge_of }
 import ./replica { Replica }
 import ./state { Claim, Id, State, grew_into, has_no_gaps, has_rival, is_ascending }
 
-pub data Changes { vanished: List<Claim>, appeared: List<Claim>, reflagged: List<Claim> = [] }
+pub data Changes { vanished: List<Claim>, appeared: List<Claim>, reflagged: List<Claim> }
 
 // These are exactly the changes between the two moments.
 pub spec fn lists_changes(changes: Changes, before: Replica, after: Replica) -> Bool {
@@ -35,75 +35,77 @@ spec fn lists_reflagged(list: [Claim], before: Replica, after: Replica) -> Bool 
   }
 }
 
-pub fn merge_and_report(edit mailbox: Mailbox, theirs: State) -> Changes {
-  spec ours = old mailbox.state
+// Merges the other node's mail and its actions on flags.
+pub fn merge_and_report(edit replica: Replica, theirs: State, their_actions: [Action]) -> Changes {
+  proved require can_merge(replica.flags, their_actions)
+  spec ours = old replica.mailbox.state
   spec movers = homeless_in_order(ours, theirs)
 
   // It's refused exactly when the merge is (P2), and then changes nothing. Otherwise it makes the
-  // merge's change (P3) and no other.
-  claim succeeds == (max(ours.highest, theirs.highest) + movers.size <= old mailbox.max_uid)
-  claim if fails { identical(mailbox, old mailbox) }
+  // merge's change (P3 and R15) and no other.
+  claim succeeds == (max(ours.highest, theirs.highest) + movers.size <= old replica.mailbox.max_uid)
+  claim if fails { identical(replica, old replica) }
   claim if fails Overflow { shortfall } {
-    shortfall == max(ours.highest, theirs.highest) + movers.size - mailbox.max_uid
+    shortfall == max(ours.highest, theirs.highest) + movers.size - replica.mailbox.max_uid
   }
 
-  claim if succeeds { is_merge_of(mailbox.state, ours, theirs, movers) }
-  claim mailbox.max_uid == old mailbox.max_uid and grew_into(ours, mailbox.state)
+  claim if succeeds { is_merge_of(replica.mailbox.state, ours, theirs, movers) }
+  claim if succeeds { has_merged(replica.flags, old replica.flags, their_actions) }
+  claim replica.mailbox.max_uid == old replica.mailbox.max_uid
+    and grew_into(ours, replica.mailbox.state)
 
   // Whatever is announced is live, and is above every UID that the node had.
   claim if succeeds {
     every made in result.appeared {
-      made.uid > ours.highest and mailbox.state.resolve(made.uid) == :live(made.id)
+      made.uid > ours.highest and replica.mailbox.state.resolve(made.uid) == :live(made.id)
     }
   }
 
   // Exactly the UIDs that stop being live are reported, with the identifiers that they named. So
-  // are exactly those that become live, if the node's UIDs had no gaps (R12).
+  // are exactly the other changes, if the node's UIDs had no gaps (R12).
   claim if succeeds {
-    lists_live_only_in(result.vanished, ours, not_in: mailbox.state)
+    lists_live_only_in(result.vanished, ours, not_in: replica.mailbox.state)
   }
 
-  claim if succeeds and has_no_gaps(ours) {
-    lists_live_only_in(result.appeared, mailbox.state, not_in: ours)
-  }
+  claim if succeeds and has_no_gaps(ours) { lists_changes(result, old replica, replica) }
 
   claim if succeeds { is_ascending(result.appeared) }
 
   claim terminates
   claim never panics
 
-  highest_before = mailbox.state.highest
-  vanished = ended_by(mailbox.state, theirs)
-  mailbox.merge(theirs)
-  prove every kept in ours.claims { mailbox.state.claims.has(kept) }
-  prove every kept in theirs.claims { mailbox.state.claims.has(kept) }
-  prove every found in mailbox.state.claims {
+  highest_before = replica.mailbox.state.highest
+  vanished = ended_by(replica.mailbox.state, theirs)
+  replica.mailbox.merge(theirs)
+  prove every kept in ours.claims { replica.mailbox.state.claims.has(kept) }
+  prove every kept in theirs.claims { replica.mailbox.state.claims.has(kept) }
+  prove every found in replica.mailbox.state.claims {
     found.uid > ours.highest or ours.claims.has(found) or theirs.claims.has(found)
   }
 
   prove every made in ours.claims {
-    has_rival(mailbox.state.claims, made.uid, made.id)
+    has_rival(replica.mailbox.state.claims, made.uid, made.id)
       == (has_rival(ours.claims, made.uid, made.id) or has_rival(theirs.claims, made.uid, made.id))
   }
 
   prove every made: Claim {
     if ours.resolve(made.uid) == :live(made.id) and not is_ended(ours, theirs, made) {
-      mailbox.state.resolve(made.uid) == :live(made.id)
+      replica.mailbox.state.resolve(made.uid) == :live(made.id)
     }
   }
 
   // Every UID up to the highest was claimed already (R12), so none of those can have become live.
-  Changes { vanished, appeared: mailbox.state.live_above(highest_before) }
+  appeared = replica.mailbox.state.live_above(highest_before)
+
+  // The flags come last, so that a refused merge takes none of them (R15).
+  changed = replica.flags.merge(their_actions)
+  reflagged = find_reflagged(replica.mailbox.state, replica.flags, appeared, changed)
+  Changes { vanished, appeared, reflagged }
 }
 
 // The live UIDs whose flags differ from before a merge, ascending, given the UIDs that it made live
 // and the messages whose flags it changed.
-pub fn find_reflagged(
-  state: State,
-  flags: Flags,
-  appeared: [Claim],
-  changed: Set<Id>,
-) -> List<Claim> {
+fn find_reflagged(state: State, flags: Flags, appeared: [Claim], changed: Set<Id>) -> List<Claim> {
   proved require every made in appeared { state.resolve(made.uid) == :live(made.id) }
   claim is_ascending(result)
   claim every made: Claim {

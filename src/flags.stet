@@ -78,6 +78,19 @@ pub spec fn are_in_step(ours: Flags, theirs: Flags) -> Bool {
   ours.heard.is_prefix_of(theirs.own) and theirs.heard.is_prefix_of(ours.own)
 }
 
+// `theirs` could be the other node's first actions: it agrees with those that we've heard, and
+// knows of none that we haven't made.
+pub spec fn can_merge(ours: Flags, theirs: [Action]) -> Bool {
+  (ours.heard.is_prefix_of(theirs) or theirs.is_prefix_of(ours.heard))
+    and knew_at_most(theirs, ours.own.size)
+}
+
+// `merged` is `ours`, once it has heard any of `theirs` that are new to it.
+pub spec fn has_merged(merged: Flags, ours: Flags, theirs: [Action]) -> Bool {
+  merged.own == ours.own
+    and merged.heard == if theirs.size > ours.heard.size { theirs } else { ours.heard }
+}
+
 // R15: `merged` knows all that we and the other node did, and nothing else.
 pub spec fn is_union_of(merged: Flags, ours: Flags, theirs: Flags) -> Bool {
   merged.own == ours.own
@@ -196,10 +209,8 @@ pub fn Flags.turn_each(edit self, mail: [Claim], flag: Flag, turns_on: Bool) {
 // Takes in the other node's first actions, skipping those that it has heard before (R15). Returns
 // the messages whose flags now differ.
 pub fn Flags.merge(edit self, theirs: [Action]) -> Set<Id> {
-  proved require @heard.is_prefix_of(theirs) or theirs.is_prefix_of(@heard)
-  proved require knew_at_most(theirs, @own.size)
-  claim @own == old @own
-  claim @heard == if theirs.size > old @heard.size { theirs } else { old @heard }
+  proved require can_merge(self, theirs)
+  claim has_merged(self, old self, theirs)
   claim every id: Id { result.has(id) == not agree_on(old self, self, id) }
 
   var was_on = Map<(Id, Flag), Bool>()

@@ -1,5 +1,5 @@
 // One node, and how it merges a sync (R9).
-import ./changes { Changes, find_reflagged, lists_changes, merge_and_report }
+import ./changes { Changes, lists_changes, merge_and_report }
 import ./flags { Flags, are_in_step, is_union_of, knows_all_of }
 import ./homeless { are_homeless_in_order, has_rival_in_either, homeless_in_order, is_homeless }
 import ./mailbox { Mailbox, Overflow, is_merge_of, merge_keeps_r12, merges_to, overflows }
@@ -81,7 +81,8 @@ pub fn Host.receive(edit self, sync: Sync, sender: Replica) -> Changes? {
   proof same_union_has_same_highest(ours, news, theirs)
   spec movers = homeless_in_order(ours, news)
   proof same_union_has_same_movers(ours, news, theirs, movers)
-  changes = merge_and_report(edit @replica.mailbox, news) catch Overflow { shortfall } {
+  actions = sender.flags.own[..sync.version.action_count]
+  changes = merge_and_report(edit @replica, news, actions) catch Overflow { shortfall } {
     @refusals.add(version, Refusal {
       expunges_needed: @replica.mailbox.state.expunged.size + version.expunged_count + shortfall,
       ours: proof_only(ours),
@@ -94,9 +95,5 @@ pub fn Host.receive(edit self, sync: Sync, sender: Replica) -> Changes? {
   prove is_merge_of(@replica.mailbox.state, ours, theirs, movers)
   proof merge_keeps_r12(@replica.mailbox.state, ours, theirs, movers)
   @merged = @merged.later_of(version)
-
-  // The flags come last, so that a refused merge takes none of them (R15).
-  changed = @replica.flags.merge(sender.flags.own[..sync.version.action_count])
-  reflagged = find_reflagged(@replica.mailbox.state, @replica.flags, changes.appeared, changed)
-  Changes { ..changes, reflagged }
+  changes
 }
