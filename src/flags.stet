@@ -165,33 +165,34 @@ pub fn Flags.turn(edit self, id: Id, flag: Flag, turns_on: Bool) {
   }
 }
 
+// One action for each of the messages, in order. An `unflag` leaves out those on which the flag is
+// off by then, because it was off before or the message is a repeat.
+spec fn actions_to_turn(flags: Flags, mail: [Claim], flag: Flag, turns_on: Bool) -> [Action] {
+  claim every id: Id {
+    result.any(action => action.id == id)
+      == (mail.any(made => made.id == id) and (turns_on or flags.is_on(id, flag)))
+  }
+
+  last = mail.last() else return []
+  earlier = mail[..mail.size - 1]
+  is_on = flags.is_on(last.id, flag) and not earlier.any(made => made.id == last.id)
+  action = Action { id: last.id, flag, turns_on, heard_count: flags.heard_count }
+  actions_to_turn(flags, earlier, flag, turns_on) + if turns_on or is_on { [action] } else { [] }
+}
+
 // The same for each of the claims' messages.
 pub fn Flags.turn_each(edit self, mail: [Claim], flag: Flag, turns_on: Bool) {
   spec before = old self
-  claim @heard == before.heard
-  claim if turns_on {
-    @own
-      == before.own
-        + mail.map(made => Action { id: made.id, flag, turns_on, heard_count: before.heard_count })
-  }
 
-  claim before.own.is_prefix_of(@own) and records_no_idle_clear(before, self)
-  claim every at in before.own.size..@own.size {
-    any made in mail {
-      @own[at] == Action { id: made.id, flag, turns_on, heard_count: before.heard_count }
-    }
-  }
-
-  claim every made in mail {
-    if turns_on or before.is_on(made.id, flag) {
-      any at in before.own.size..@own.size { @own[at].id == made.id }
-    }
-  }
-
+  // It records just those actions. Clearing a flag that's off on all the mail changes nothing
+  // (P14).
+  claim @own == before.own + actions_to_turn(before, mail, flag, turns_on)
+    and @heard == before.heard
   claim if not turns_on and every made in mail { not before.is_on(made.id, flag) } {
     identical(self, before)
   }
 
+  // It takes effect, and touches no other flag and no other message.
   claim every id: Id {
     every other: Flag {
       @is_on(id, other)
