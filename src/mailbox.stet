@@ -2,6 +2,7 @@
 import ./homeless {
   are_homeless_in_order, goes_before, has_rival_in_either, homeless_in_order, is_homeless,
 }
+import ./promises { growth_keeps_names, keeps_names }
 import ./state {
   Claim, Id, Resolution, State, Uid, grew_into, has_home, has_no_doubles, has_no_gaps, has_rival,
   highest_possible_uid, home_is_live, is_claimed, is_numbered, is_settled, knows, meets_r12,
@@ -15,17 +16,10 @@ pub type Mailbox { pub readonly state: State, pub readonly max_uid: Uid }
   claim is_settled(@state)
   claim every method { @max_uid == old @max_uid }
   // A UID that a client may have seen never comes to name other mail, and never comes back to life.
-  claim every method {
-    every made in old @state.claims {
-      if @state.resolve(made.uid) is :live(id) { (old @state).resolve(made.uid) == :live(id) }
-    }
-  }
-  // The state only grows, so every earlier version of it can still be read back.
+  claim every method { keeps_names(old @state, @state) }
+  // The state only grows, so expunged mail stays expunged, and each earlier version can be read
+  // back.
   claim every method { grew_into(old @state, @state) }
-  // Expunged mail stays expunged.
-  claim every method {
-    every id in old @state.expunged { @state.expunged.has(id) }
-  }
 
 pub type Delivery = accepted(Uid) | already_live(Uid) | deleted | full
 
@@ -185,11 +179,7 @@ pub fn Mailbox.merge(edit self, theirs: State) {
     merge_keeps_r12(@state, ours, theirs, homeless)
   }
 
-  prove every made in ours.claims {
-    if @state.resolve(made.uid) is :live(id) { ours.resolve(made.uid) == :live(id) }
-  } by {
-    growth_renames_nothing(ours, @state, made)
-  }
+  proof growth_keeps_names(ours, @state)
 
   prove every id: Id {
     if knows(@state, id) and not @state.expunged.has(id) { has_home(@state, id) }

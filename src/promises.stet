@@ -16,28 +16,23 @@ pub proof fn growth_adds_up(first: State, second: State, third: State) {
   claim grew_into(first, third)
 }
 
-// A UID that's live later either named the same mail earlier, or is above all that were claimed
-// then.
+// A UID that's live later either named the same mail earlier, or wasn't claimed then. If there were
+// no gaps (R12), that puts it above all that were claimed.
 pub spec fn keeps_names(earlier: State, later: State) -> Bool {
   every uid: Uid {
-    if later.resolve(uid) is :live(id) {
-      uid > earlier.highest or earlier.resolve(uid) == :live(id)
+    if later.resolve(uid) is :live(id) and earlier.resolve(uid) != :live(id) {
+      not is_claimed(earlier, uid) and if has_no_gaps(earlier) { uid > earlier.highest }
     }
   }
 }
 
 // P5, between any two moments at one node.
 pub proof fn growth_keeps_names(earlier: State, later: State) {
-  require grew_into(earlier, later), has_no_gaps(earlier)
+  require grew_into(earlier, later)
   claim keeps_names(earlier, later)
 
   prove every made in earlier.claims { later.claims.has(made) }
   prove every id in earlier.expunged { later.expunged.has(id) }
-  prove every uid in 1..=earlier.highest {
-    if later.resolve(uid) is :live(id) { earlier.resolve(uid) == :live(id) }
-  } by {
-    prove is_claimed(earlier, uid)
-  }
 }
 
 // R18, between any two moments at one node. The mail that was live at a UID is its first claimant

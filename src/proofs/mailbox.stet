@@ -150,14 +150,3 @@ proof fn has_home_after_merge(ours: State, theirs: State, homeless: [Id], merged
     }
   }
 }
-
-proof fn growth_renames_nothing(earlier: State, later: State, made: Claim) {
-  require every kept in earlier.claims { later.claims.has(kept) }
-  require every id in earlier.expunged { later.expunged.has(id) }
-  require earlier.claims.has(made)
-  claim if later.resolve(made.uid) is :live(id) { earlier.resolve(made.uid) == :live(id) }
-
-  if later.resolve(made.uid) is :live(id) {
-    prove not has_rival(later.claims, made.uid, id) and id == made.id
-  }
-}
