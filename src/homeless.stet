@@ -22,22 +22,22 @@ pub spec fn goes_before(a: State, b: State, first: Id, second: Id) -> Bool {
   first_uid < second_uid or (first_uid == second_uid and first.bytes < second.bytes)
 }
 
-// The list has the homeless and no others, once each, in the order of R6.
-pub spec fn are_homeless_in_order(a: State, b: State, ids: [Id]) -> Bool {
-  (every id: Id { ids.has(id) == is_homeless(a, b, id) }) and every j in 0..ids.size {
+// The list is in the order of R6, and so has no repeats.
+pub spec fn is_in_order(a: State, b: State, ids: [Id]) -> Bool {
+  every j in 0..ids.size {
     every i in 0..j { goes_before(a, b, ids[i], ids[j]) }
   }
+}
+
+// The list has the homeless and no others, once each, in the order of R6.
+pub spec fn are_homeless_in_order(a: State, b: State, ids: [Id]) -> Bool {
+  (every id: Id { ids.has(id) == is_homeless(a, b, id) }) and is_in_order(a, b, ids)
 }
 
 // This only looks at what `theirs` mentions, so its time doesn't depend on the size of `ours`.
 pub fn homeless_in_order(ours: State, theirs: State) -> List<Id> {
   proved require is_settled(ours)
-
-  // The result has the homeless and no others, once each, in the order of R6.
-  claim every id: Id { result.has(id) == is_homeless(ours, theirs, id) }
-  claim every j in 0..result.size {
-    every i in 0..j { goes_before(ours, theirs, result[i], result[j]) }
-  }
+  claim are_homeless_in_order(ours, theirs, result)
 
   // One of ours can only lose its UID to one of their claims. An identifier may have many claims,
   // and checking it can read them all, so each is checked just once.

@@ -137,20 +137,7 @@ pub fn Mailbox.merge(edit self, theirs: State) {
 
   // P3: the expunged are exactly the union's. So are the claims, with one more for each of the
   // homeless, in order, on the UIDs just above the union's highest.
-  claim if succeeds {
-    every id: Id {
-      @state.expunged.has(id) == (ours.expunged.has(id) or theirs.expunged.has(id))
-    }
-  }
-
-  claim if succeeds {
-    every made: Claim {
-      @state.claims.has(made)
-        == (ours.claims.has(made)
-          or theirs.claims.has(made)
-          or is_numbered(made, movers, after: union_highest))
-    }
-  }
+  claim if succeeds { is_merge_of(@state, ours, theirs, movers) }
 
   // P4: an identifier that's claimed in either state and expunged in neither has a live UID.
   claim if succeeds {

@@ -2,7 +2,9 @@
 //
 // New claims never lower the highest UID that a merge needs, and an expunge lowers it by one at
 // most. So a merge that was n UIDs short stays refused until the two sides have n more expunges.
-import ./homeless { are_homeless_in_order, goes_before, has_rival_in_either, is_homeless }
+import ./homeless {
+  are_homeless_in_order, goes_before, has_rival_in_either, is_homeless, is_in_order,
+}
 import ./mailbox { Mailbox, overflows }
 import ./state { Claim, Id, State, Uid, MailVersion, grew_into, has_no_gaps, is_claimed, knows }
 

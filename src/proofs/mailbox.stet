@@ -123,13 +123,7 @@ proof fn no_double_in_superset(side: State, merged: State, first: Claim, second:
 }
 
 proof fn has_home_after_merge(ours: State, theirs: State, homeless: [Id], merged: State, id: Id) {
-  require every made: Claim {
-    merged.claims.has(made)
-      == (ours.claims.has(made)
-        or theirs.claims.has(made)
-        or is_numbered(made, homeless, after: max(ours.highest, theirs.highest)))
-  }
-
+  require is_merge_of(merged, ours, theirs, homeless)
   require max(ours.highest, theirs.highest) + homeless.size <= highest_possible_uid
   require homeless.has(id) == is_homeless(ours, theirs, id)
   require knows(merged, id), not ours.expunged.has(id), not theirs.expunged.has(id)

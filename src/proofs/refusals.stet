@@ -64,12 +64,6 @@ spec fn all_fit(ids: [Id]) -> Bool {
   every id in ids { id.size <= Size.max_items() }
 }
 
-spec fn is_in_order(a: State, b: State, ids: [Id]) -> Bool {
-  every j in 0..ids.size {
-    every i in 0..j { goes_before(a, b, ids[i], ids[j]) }
-  }
-}
-
 // Each of the earlier homeless is still homeless, has been expunged since, or has a new UID to
 // itself.
 proof fn need_falls_only_by_expunges(
