@@ -10,6 +10,8 @@ import ./state { Claim, Id, Resolution, Uid }
 fn uid_line(node: Node, uid: Uid, id: Id) -> Text { "{node.label} uid {uid} {id}" }
 
 pub fn delivery(node: Node, id: Id, outcome: Delivery) -> Text {
+  claim if outcome is :accepted(uid) { result == "{node.label} uid {uid} {id}" }
+
   match outcome {
     :accepted(uid) => uid_line(node, uid, id)
     :already_live(uid) => "{node.label} has {uid} {id}"

@@ -9,8 +9,7 @@ import ./mailbox { Mailbox, merges_to, overflows }
 import ./promises { growth_keeps_names, keeps_names, live_mail_stays_first }
 import ./replica { Replica, Sync, was_sent_from }
 import ./state {
-  Claim, Id, Resolution, State, Uid, grew_into, has_no_gaps, is_first_claimant, is_settled, knows,
-  meets_r12,
+  Claim, Id, State, Uid, grew_into, has_no_gaps, is_first_claimant, is_settled, knows, meets_r12,
 }
 
 part specs/cluster
