@@ -22,7 +22,7 @@ fn read_max_uid() -> Uid {
 }
 
 // Returns why it stopped before the end of the input, if it did. It only fails if `write` does.
-fn answer_events(max_uid: Uid, write: fn([u8]) fails io.Error) -> Text? {
+pub fn answer_events(max_uid: Uid, write: fn([u8]) fails io.Error) -> Text? {
   var cluster = Cluster.new(max_uid), number = 0
   var input = Input.open() catch reason { return "can't read the input: {reason}" }
   loop {
@@ -38,7 +38,7 @@ fn stop(code: u8, message: Str) -> u8 {
   code
 }
 
-fn main() -> u8 {
+pub fn main() -> u8 {
   max_uid = read_max_uid() catch bad { return stop(2, bad.message) }
 
   // Lost answers come first, since exit code 2 says that the earlier ones were printed.

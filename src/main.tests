@@ -1,13 +1,11 @@
 // These tests run the real main on a simulated machine.
 import random
-import system { FakeDisk }
 import tasks
 import server/scenarios { CommandResult, becomes_true, run_command, start_command }
-import ./events { Event, Selection }
+import ./command { with_tool }
 import ./model { model_output }
-import ./runs { Run, random_run }
-
-fn with_tool(scene: fn()) { scenarios.run(main, autostart: false, scene) }
+import ./random_input { pieces_of, untidy_input }
+import ./runs { random_run }
 
 // The events and answers are parted by "; " here, in place of line feeds.
 fn expect_run(events: Str, answers: Str, arguments: Str = "") {
@@ -269,54 +267,6 @@ test "follow works after a refused merge and in a full mailbox" with scenarios {
   )
 }
 
-// A range is written backwards and a flag in capitals, since neither should matter.
-fn word_of(uids: Selection) -> Text {
-  match uids {
-    :one(uid) => "{uid}"
-    :range(low, high) => "{high}:{low}"
-  }
-}
-
-fn line_of(event: Event) -> Text {
-  match event {
-    :deliver(node, id) => "deliver {node.label} {id}"
-    :expunge(node, uid) => "expunge {node.label} {uid}"
-    :fetch(node, uid) => "fetch {node.label} {uid}"
-    :follow(node, uid) => "follow {node.label} {uid}"
-    :show(node) => "show {node.label}"
-    :flag(node, uids, flag) => "flag {node.label} {word_of(uids)} {flag.upper_ascii()}"
-    :unflag(node, uids, flag) => "unflag {node.label} {word_of(uids)} {flag}"
-    :flags(node, uids) => "flags {node.label} {word_of(uids)}"
-    :with(node, flag) => "with {node.label} {flag}"
-    :without(node, flag) => "without {node.label} {flag}"
-    :sync(node) => "sync {node.label}"
-    :recv(number) => "recv {number}"
-    :drop(number) => "drop {number}"
-    :split => "split"
-    :heal => "heal"
-    :crash(node) => "crash {node.label}"
-    :restart(node) => "restart {node.label}"
-  }
-}
-
-// The events as input, with extra spaces, blank lines and comments that aren't UTF-8 among them.
-fn untidy_input(events: [Event], seed: u64) -> List<u8> {
-  var rng = random.new(seed), input = List<u8>()
-  for event in events {
-    margin = " ".repeat(rng.below(3))
-    match rng.below(8) {
-      0 => input.extend("{margin}\n")
-      1 => input.extend(concat([margin, "#heal ", [0xff, 0, '\r'], "\n"]))
-      else => {}
-    }
-
-    spaced = line_of(event).replace(" ", " ".repeat(1 + rng.below(3)))
-    input.extend("{margin}{spaced}{" ".repeat(rng.below(3))}\n")
-  }
-
-  input
-}
-
 test "a random run prints the model's answers, up to a bad line" (seed: u64) with scenarios {
   run = random_run(seed)
   input = untidy_input(run.events, seed)
@@ -328,100 +278,6 @@ test "a random run prints the model's answers, up to a bad line" (seed: u64) wit
     expect run_command(arguments, input: concat([input, "fetch A 0\nheal\n"]))
       == refusal("line {bad_line}: malformed", stdout)
   })
-}
-
-// The run's input, in pieces that each complete one more event, and may stop anywhere in the next.
-// The last line may lack its line feed.
-fn pieces_of(run: Run, seed: u64) -> Deque<List<u8>> {
-  var rng = random.new(seed), pieces = Deque<List<u8>>(), piece = List<u8>()
-  for at, event in run.events {
-    lines = untidy_input([event], seed +% u64(at))
-    cut = if at == 0 { 0 } else { rng.below(lines.size) }
-    if at > 0 { pieces.push_back(concat([piece, lines[..cut]])) }
-    piece = copy lines[cut..]
-  }
-
-  piece.truncate(piece.size - rng.below(2))
-  pieces.push_back(piece)
-  pieces
-}
-
-// Standard input after `< events`, whether it's read in order or opened as a file.
-type Redirected { at: Size = 0 }
-
-fn events_file() -> io.File {
-  io.open("events") catch _ { panic("the test has made the file") }
-}
-
-Redirected is Stdin {
-  fn read_into(edit self, edit into: [u8]) -> Stdin.read_into {
-    count = events_file().read_at(@at, edit into) catch e { return :failed(e.reason) }
-    @at += count
-    if count == 0 { :closed } else { :ok(count) }
-  }
-
-  fn read(edit self, max_bytes: Int) -> Stdin.read {
-    var chunk = List.filled(max_bytes, u8(0))
-    match @read_into(edit chunk) {
-      :ok(count) => :ok(copy chunk[..count])
-      :failed(reason) => :failed(reason)
-      else => :closed
-    }
-  }
-
-  fn open_file(self) -> Stdin.open_file { :ok(events_file().into_handle()) }
-
-  fn stat_file(self) -> Stdin.stat_file {
-    :ok(events_file().stat() catch _ { return :stream })
-  }
-}
-
-test "a file whose writer stays ahead gets the model's answers, however it grows" (seed: u64)
-    with Fs, Disk, FileInfo, FileControl = FakeDisk.new(), Stdin = Redirected {} {
-  run = random_run(seed)
-  var pieces = pieces_of(run, seed), output = List<u8>()
-  file = io.open_to_write("events")
-  file.add(pieces.pop_front() else panic("a run has events"))
-  complaint = answer_events(run.max_uid, answer => {
-    output.extend(answer)
-    if pieces.pop_front() is some(piece) { file.add(piece) }
-  })
-
-  expect complaint is none
-  expect output.utf8() == model_output(run)
-}
-
-test "a file has ended for good once a read finds no more, even within a line"
-    with Fs, Disk, FileInfo, FileControl = FakeDisk.new(), Stdin = Redirected {} {
-  var output = List<u8>()
-  file = io.open_to_write("events")
-  file.add("fetch A 1")
-  complaint = answer_events(9, answer => {
-    output.extend(answer)
-    file.add("23\nsplit\n")
-  })
-
-  expect complaint is none and output.utf8() == "A none 1\n"
-}
-
-test "a file that grows and is then cut short is an error, unless all of it was read"
-    with Fs, Disk, FileInfo, FileControl = FakeDisk.new(), Stdin = Redirected {} {
-  is_all_read = each(false, true)
-  var output = List<u8>()
-  file = io.open_to_write("events")
-  file.add("split\n")
-  complaint = answer_events(9, answer => {
-    output.extend(answer)
-    if answer == "net split\n".bytes {
-      file.add(if is_all_read { "heal\n" } else { "heal\nfetch A 1{" ".repeat(1 << 20)}x\n" })
-    } else {
-      file.resize(0)
-    }
-  })
-
-  expect output.utf8() == "net split\nnet heal\n"
-  expect complaint
-    == if is_all_read { none } else { `can't read the input: "standard input": it's busy` }
 }
 
 test "a pipe gets the model's answers, however its bytes are divided" (seed: u64) with scenarios {
