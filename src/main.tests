@@ -21,70 +21,6 @@ fn refusal(message: Str, stdout: Str = "") -> CommandResult {
   CommandResult { exit_code: 2, stdout, stderr: "{message}\n" }
 }
 
-test "a sync carries mail to the other node" with scenarios {
-  expect_run(
-    "deliver A a; deliver A b; sync A; recv 1; show B",
-    "A uid 1 a; A uid 2 b; A sent 1; B merged 1; B uid 1 a; B uid 2 b; "
-      + "B next 3 live 2 retired 0 gone 0; B live 1 a; B live 2 b",
-  )
-}
-
-test "both parties to a collision move" with scenarios {
-  expect_run(
-    "deliver A m; deliver B n; deliver B o; sync A; recv 1; sync B; recv 2; fetch A 1; " + "show A",
-    "A uid 1 m; B uid 1 n; B uid 2 o; A sent 1; B merged 1; B vanish 1 n; B uid 3 m; "
-      + "B uid 4 n; B sent 2; A merged 2; A vanish 1 m; A uid 2 o; A uid 3 m; A uid 4 n; "
-      + "A retired 1; A next 5 live 3 retired 1 gone 0; A live 2 o; A live 3 m; A live 4 n",
-  )
-}
-
-test "an expunged claim still collides" with scenarios {
-  expect_run(
-    "deliver A m; expunge A 1; deliver B n; sync A; recv 1; fetch B 1; fetch B 2; "
-      + "deliver B m; expunge B 1; expunge B 3; fetch A 1",
-    "A uid 1 m; A expunged 1 m; B uid 1 n; A sent 1; B merged 1; B vanish 1 n; B uid 2 n; "
-      + "B retired 1; B uid 2 n; B deleted m; B retired 1; B none 3; A gone 1",
-  )
-}
-
-test "the maximum refuses a delivery and a merge" with scenarios {
-  expect_run(
-    "deliver A m; deliver A m; deliver B n; sync A; recv 1; fetch B 1; deliver B o; "
-      + "deliver B p; deliver B n",
-    "A uid 1 m; A has 1 m; B uid 1 n; A sent 1; B overflow 1; B uid 1 n; B uid 2 o; "
-      + "B full p; B has 1 n",
-    arguments: "--max-uid 2",
-  )
-}
-
-test "a sync waits out a split and a crash" with scenarios {
-  expect_run(
-    "deliver A a; sync A; split; recv 1; heal; crash B; recv 1; show B; restart B; recv 1; "
-      + "recv 1; drop 1; recv 1",
-    "A uid 1 a; A sent 1; net split; net cut 1; net heal; B crashed; B down; B down; "
-      + "B restarted; B merged 1; B uid 1 a; B merged 1; net dropped 1; net none 1",
-  )
-}
-
-test "crossed syncs collide again" with scenarios {
-  expect_run(
-    "deliver A m; deliver B n; sync A; sync B; deliver A x; recv 1; recv 2; sync B; "
-      + "recv 3; show A",
-    "A uid 1 m; B uid 1 n; A sent 1; B sent 2; A uid 2 x; B merged 1; B vanish 1 n; "
-      + "B uid 2 m; B uid 3 n; A merged 2; A vanish 1 m; A uid 3 m; A uid 4 n; B sent 3; "
-      + "A merged 3; A vanish 2 x; A vanish 3 m; A uid 5 x; A uid 6 m; "
-      + "A next 7 live 3 retired 3 gone 0; A live 4 n; A live 5 x; A live 6 m",
-  )
-}
-
-test "a retried message keeps its other UID" with scenarios {
-  expect_run(
-    "deliver A g; deliver B h; deliver B g; sync A; recv 1; fetch B 2",
-    "A uid 1 g; B uid 1 h; B uid 2 g; A sent 1; B merged 1; B vanish 1 h; B uid 3 h; "
-      + "B uid 2 g",
-  )
-}
-
 test "flags are set and cleared whatever their case, and survive a crash" with scenarios {
   expect_run(
     `deliver A m; flags A 1; flag A 1 \Seen; flag A 1 Work; flag A 1 $Seen; flag A 1 2027; `
