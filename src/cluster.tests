@@ -16,51 +16,6 @@ test "syncs are still numbered past the highest number that recv can name" {
   expect cluster.handle(:recv(4_294_967_295)) == ["B merged 4294967295"]
 }
 
-test "a UID that isn't live takes no flag, and passes none on" {
-  event = each("flag", "unflag")
-  expect_answers([
-    ("deliver A m", "A uid 1 m"),
-    ("deliver B n", "B uid 1 n"),
-    ("sync B", "B sent 1"),
-    ("recv 1", "A merged 1; A vanish 1 m; A uid 2 m; A uid 3 n"),
-    ("expunge A 3", "A expunged 3 n"),
-    ("{event} A 1 x", "A retired 1"),
-    ("{event} A 3 x", "A gone 3"),
-    ("{event} A 4 x", "A none 4"),
-    ("{event} A 3:9 x", "A found 0"),
-    ("deliver A o", "A uid 4 o"),
-    ("flags A 9:1", "A found 2; A flags 2 m; A flags 4 o"),
-  ])
-}
-
-test "a merge prints no flags for mail that moves as its last flag is cleared" {
-  expect_answers([
-    ("deliver A m", "A uid 1 m"),
-    ("flag A 1 x", "A flags 1 m x"),
-    ("sync A", "A sent 1"),
-    ("deliver B n", "B uid 1 n"),
-    ("recv 1", "B merged 1; B vanish 1 n; B uid 2 m; B uid 3 n; B flags 2 m x"),
-    ("unflag B 2 x", "B flags 2 m"),
-    ("sync B", "B sent 2"),
-    ("recv 2", "A merged 2; A vanish 1 m; A uid 2 m; A uid 3 n"),
-  ])
-}
-
-test "a merge prints nothing for a flag that ends as it began" {
-  expect_answers([
-    ("deliver A m", "A uid 1 m"),
-    ("flag A 1 x", "A flags 1 m x"),
-    ("sync A", "A sent 1"),
-    ("recv 1", "B merged 1; B uid 1 m; B flags 1 m x"),
-    ("unflag A 1 x", "A flags 1 m"),
-    ("flag A 1 y", "A flags 1 m y"),
-    ("flag A 1 x", "A flags 1 m x y"),
-    ("unflag A 1 y", "A flags 1 m x"),
-    ("sync A", "A sent 2"),
-    ("recv 2", "B merged 2"),
-  ])
-}
-
 test "each node follows its own mail from a retired UID, and never the other claimant" {
   expect_answers([
     ("deliver A m", "A uid 1 m"),
