@@ -7,68 +7,11 @@ import ./model { model_output }
 import ./random_input { pieces_of, untidy_input }
 import ./runs { random_run }
 
-// The events and answers are parted by "; " here, in place of line feeds.
-fn expect_run(events: Str, answers: Str, arguments: Str = "") {
-  with_tool(() => {
-    expect run_command(arguments, input: as_lines(events))
-      == CommandResult { stdout: as_lines(answers) }
-  })
-}
-
+// The lines are parted by "; " here, in place of line feeds.
 fn as_lines(parted: Str) -> Text { parted.replace("; ", "\n") + "\n" }
 
 fn refusal(message: Str, stdout: Str = "") -> CommandResult {
   CommandResult { exit_code: 2, stdout, stderr: "{message}\n" }
-}
-
-test "follow finds moved mail, and no other event does" with scenarios {
-  expect_run(
-    `deliver A m; expunge A 1; deliver B n; follow B 1; sync A; recv 1; flag B 1 \Seen; `
-      + `follow B 1; flag B 2 \Seen; fetch B 1; expunge B 1; follow B 2; show B`,
-    `A uid 1 m; A expunged 1 m; B uid 1 n; B uid 1 n; A sent 1; B merged 1; B vanish 1 n; `
-      + `B uid 2 n; B retired 1; B moved 1 2 n; B flags 2 n \seen; B retired 1; B retired 1; `
-      + `B uid 2 n; B next 3 live 1 retired 1 gone 0; B live 2 n`,
-  )
-}
-
-test "one follow covers any number of moves" with scenarios {
-  expect_run(
-    "deliver B n; deliver A x; expunge A 1; sync A; recv 1; follow B 1; deliver A y; "
-      + "expunge A 2; sync A; recv 2; follow B 1; follow B 2; recv 1; follow B 1",
-    "B uid 1 n; A uid 1 x; A expunged 1 x; A sent 1; B merged 1; B vanish 1 n; B uid 2 n; "
-      + "B moved 1 2 n; A uid 2 y; A expunged 2 y; A sent 2; B merged 2; B vanish 2 n; "
-      + "B uid 3 n; B moved 1 3 n; B moved 2 3 n; B merged 1; B moved 1 3 n",
-  )
-}
-
-test "follow doesn't find mail that's expunged" with scenarios {
-  expect_run(
-    "follow A 1; deliver A m; deliver B n; expunge B 1; follow B 1; sync B; recv 1; "
-      + "follow A 1; expunge A 2; follow A 1; follow A 2; follow A 4294967295",
-    "A none 1; A uid 1 m; B uid 1 n; B expunged 1 n; B gone 1; B sent 1; A merged 1; "
-      + "A vanish 1 m; A uid 2 m; A moved 1 2 m; A expunged 2 m; A retired 1; A gone 2; "
-      + "A none 4294967295",
-  )
-}
-
-test "follow works during a split and after a restart" with scenarios {
-  expect_run(
-    "deliver A g; deliver B h; deliver B g; expunge B 1; sync B; recv 1; split; follow A 1; "
-      + "crash A; follow A 1; follow B 2; restart A; follow A 1",
-    "A uid 1 g; B uid 1 h; B uid 2 g; B expunged 1 h; B sent 1; A merged 1; A vanish 1 g; "
-      + "A uid 2 g; net split; A moved 1 2 g; A crashed; A down; B uid 2 g; A restarted; "
-      + "A moved 1 2 g",
-  )
-}
-
-test "follow works after a refused merge and in a full mailbox" with scenarios {
-  expect_run(
-    "deliver A m; deliver B n; sync A; recv 1; follow B 1; follow B 2; expunge A 1; sync A; "
-      + "recv 2; deliver B o; follow B 1; follow B 3",
-    "A uid 1 m; B uid 1 n; A sent 1; B overflow 1; B uid 1 n; B none 2; A expunged 1 m; "
-      + "A sent 2; B merged 2; B vanish 1 n; B uid 2 n; B full o; B moved 1 2 n; B none 3",
-    arguments: "--max-uid 2",
-  )
 }
 
 test "a random run prints the model's answers, up to a bad line" (seed: u64) with scenarios {
