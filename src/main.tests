@@ -73,6 +73,23 @@ test "a bad line ends the run, and every line counts toward its number" with sce
   })
 }
 
+test "a carriage return may end a comment, but not an event" with scenarios {
+  with_tool(() => {
+    expect run_command("", input: "  deliver   A  m  \n   \n  # note\r\nfetch A 1\r\nshow A\n")
+      == refusal("line 4: malformed", stdout: "A uid 1 m\n")
+  })
+}
+
+test "the longest identifier and flag are accepted, and a longer identifier ends the run"
+    with scenarios {
+  name = "aZ09-._x".repeat(8)
+  input = as_lines("deliver A {name}; flag A 1 ${name}; deliver A {name}x; show A")
+  stdout = as_lines("A uid 1 {name}; A flags 1 {name} ${"az09-._x".repeat(8)}")
+  with_tool(() => {
+    expect run_command("", input) == refusal("line 3: malformed", stdout)
+  })
+}
+
 test "a bad range or flag ends the run, even at a node that's down" with scenarios {
   with_tool(() => {
     input = as_lines(`deliver A m; flag A 1:1 \Seen; flag A 0:1 \Seen; flags A 1`)

@@ -278,3 +278,19 @@ test "a merge prints nothing for a flag that ends as it began" with scenarios {
     ("recv 2", "B merged 2"),
   ])
 }
+
+test "a sync holds the flags at its sending, even once their mail is expunged" with scenarios {
+  expect_answers([
+    ("deliver A m", "A uid 1 m"),
+    ("flag A 1 x", "A flags 1 m x"),
+    ("sync A", "A sent 1"),
+    ("expunge A 1", "A expunged 1 m"),
+    ("deliver A n", "A uid 2 n"),
+    ("sync A", "A sent 2"),
+    ("crash A", "A crashed"),
+    ("recv 1", "B merged 1; B uid 1 m; B flags 1 m x"),
+    ("recv 2", "B merged 2; B vanish 1 m; B uid 2 n"),
+    ("recv 1", "B merged 1"),
+    ("show B", "B next 3 live 1 retired 0 gone 1; B live 2 n"),
+  ])
+}

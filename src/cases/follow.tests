@@ -123,3 +123,21 @@ test "a UID that was gone before it collided doesn't lead to the other claimant"
     ("follow A 1", "A retired 1"),
   ])
 }
+
+test "follow stops at mail that the other node has expunged at its new UID" with scenarios {
+  expect_answers([
+    ("deliver A n", "A uid 1 n"),
+    ("deliver B m", "B uid 1 m"),
+    ("sync A", "A sent 1"),
+    ("recv 1", "B merged 1; B vanish 1 m; B uid 2 m; B uid 3 n"),
+    ("sync B", "B sent 2"),
+    ("recv 2", "A merged 2; A vanish 1 n; A uid 2 m; A uid 3 n"),
+    ("follow A 1", "A moved 1 3 n"),
+    ("follow B 1", "B moved 1 2 m"),
+    ("expunge B 3", "B expunged 3 n"),
+    ("sync B", "B sent 3"),
+    ("recv 3", "A merged 3; A vanish 3 n"),
+    ("follow A 1", "A retired 1"),
+    ("follow B 1", "B moved 1 2 m"),
+  ])
+}

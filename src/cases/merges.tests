@@ -111,6 +111,7 @@ test "a refused sync isn't counted as merged, so an older one still brings its m
       ("recv 2", "B overflow 2"),
       ("recv 1", "B merged 1; B vanish 1 n; B uid 2 m; B uid 3 n"),
       ("recv 2", "B overflow 2"),
+      ("show B", "B next 4 live 2 retired 1 gone 0; B live 2 m; B live 3 n"),
     ],
     max_uid: 3,
   )
@@ -133,4 +134,21 @@ test "a merge that was two UIDs short goes through after an expunge on each side
     ],
     max_uid: 1,
   )
+}
+
+test "the homeless move in order of their highest UID, and then of their bytes" with scenarios {
+  expect_answers([
+    ("deliver A a", "A uid 1 a"),
+    ("deliver A m9", "A uid 2 m9"),
+    ("deliver A C", "A uid 3 C"),
+    ("deliver B z", "B uid 1 z"),
+    ("deliver B m10", "B uid 2 m10"),
+    ("deliver B a", "B uid 3 a"),
+    ("sync A", "A sent 1"),
+    (
+      "recv 1",
+      "B merged 1; B vanish 1 z; B vanish 2 m10; B vanish 3 a; B uid 4 z; B uid 5 m10; "
+        + "B uid 6 m9; B uid 7 C; B uid 8 a",
+    ),
+  ])
 }

@@ -75,3 +75,26 @@ test "a node that's down does nothing, and restarts with all that it had" with s
     ("show A", "A next 2 live 1 retired 0 gone 0; A live 1 m"),
   ])
 }
+
+test "repeats are harmless, and a sync at a node that's down takes no number" with scenarios {
+  expect_answers([
+    ("restart A", "A up"),
+    ("split", "net split"),
+    ("split", "net split"),
+    ("sync B", "B sent 1"),
+    ("crash A", "A crashed"),
+    ("crash A", "A down"),
+    ("sync A", "A down"),
+    ("deliver A m", "A down"),
+    ("recv 2", "net none 2"),
+    ("recv 1", "net cut 1"),
+    ("heal", "net heal"),
+    ("heal", "net heal"),
+    ("recv 1", "A down"),
+    ("drop 1", "net dropped 1"),
+    ("drop 1", "net none 1"),
+    ("restart A", "A restarted"),
+    ("sync A", "A sent 2"),
+    ("show A", "A next 1 live 0 retired 0 gone 0"),
+  ])
+}
