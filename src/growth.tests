@@ -54,14 +54,31 @@ fn Driver.run_spell(edit self, a: Habits, b: Habits, asking: Event) {
 
 fn cpu_for(spells: Int) -> tasks.Limits { tasks.Limits { cpu: :total(cpu_per_spell * spells) } }
 
-test "a mailbox can be shown after every round, whatever it has been through" {
-  set_time_limit(120s)
+// Tries a spell of every pair of habits, in which the question is asked after each round.
+fn expect_quick_to_ask(question: Event, starts_with_mail: Bool, limits: tasks.Limits) {
   a = each_habits()
   b = each_habits()
-  expect tasks.isolated(limits: cpu_for(spells: 1), () => {
+  expect tasks.isolated(limits: limits, () => {
     var driver = Driver { cluster: Cluster.new(highest_possible_uid) }
-    driver.run_spell(a, b, asking: :show(:a))
+    if starts_with_mail { _ = driver.deliver(:a) }
+    driver.run_spell(a, b, asking: question)
   }) succeeds
+}
+
+test "a mailbox can be shown after every round, whatever it has been through" {
+  set_time_limit(120s)
+  expect_quick_to_ask(:show(:a), starts_with_mail: false, cpu_for(spells: 1))
+}
+
+test "the widest range can be flagged after every round, whatever the mailbox has been through" {
+  set_time_limit(120s)
+  question = Event.flag(:a, :range(1, highest_possible_uid), "x")
+  expect_quick_to_ask(question, starts_with_mail: true, cpu_for(spells: 2))
+}
+
+test "the oldest UID can be followed after every round, however often its mail has moved" {
+  set_time_limit(120s)
+  expect_quick_to_ask(:follow(:a, 1), starts_with_mail: true, cpu_for(spells: 1))
 }
 
 test "the nodes can catch up after a long spell, and again after swapping habits" {
@@ -108,17 +125,6 @@ test "the nodes can go on as usual after a split that left too few UIDs" {
   }) succeeds
 }
 
-test "the widest range can be flagged after every round, whatever the mailbox has been through" {
-  set_time_limit(120s)
-  a = each_habits()
-  b = each_habits()
-  expect tasks.isolated(limits: cpu_for(spells: 2), () => {
-    var driver = Driver { cluster: Cluster.new(highest_possible_uid) }
-    _ = driver.deliver(:a)
-    driver.run_spell(a, b, asking: :flag(:a, :range(1, highest_possible_uid), "x"))
-  }) succeeds
-}
-
 test "a few UIDs of a large mailbox can be flagged, and cleared by the other node, again and again" {
   uids = each(Selection.one(1), Selection.range(1, 2), Selection.range(4_999, highest_possible_uid))
   is_flag_new = each(false, true)
@@ -134,17 +140,6 @@ test "a few UIDs of a large mailbox can be flagged, and cleared by the other nod
       driver.send(:b)
       _ = driver.handle(:recv(1))
     }
-  }) succeeds
-}
-
-test "the oldest UID can be followed after every round, however often its mail has moved" {
-  set_time_limit(120s)
-  a = each_habits()
-  b = each_habits()
-  expect tasks.isolated(limits: cpu_for(spells: 1), () => {
-    var driver = Driver { cluster: Cluster.new(highest_possible_uid) }
-    _ = driver.deliver(:a)
-    driver.run_spell(a, b, asking: :follow(:a, 1))
   }) succeeds
 }
 
