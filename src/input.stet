@@ -35,6 +35,8 @@ fn InputFile.next_chunk(edit self) -> List<u8>? {
   if chunk is not none {
     @largest_size = max(@largest_size, @file.size())
   } else if @at < @largest_size {
+    // `:changed` might look the better fit, but `:busy` is what `io.stdin` gives for a file that's
+    // cut short, and means that something else is using it. The user sees it, as "it's busy".
     fail @file.error(:busy)
   }
 
