@@ -2,6 +2,30 @@
 import server/scenarios
 import ../command { expect_answers }
 
+test "the example in README.md goes from a split to two nodes that agree" with scenarios {
+  expect_answers([
+    ("split", "net split"),
+    ("deliver A invoice", "A uid 1 invoice"),
+    ("deliver B photo", "B uid 1 photo"),
+    (`flag A 1 \Seen`, `A flags 1 invoice \seen`),
+    ("heal", "net heal"),
+    ("sync A", "A sent 1"),
+    (
+      "recv 1",
+      `B merged 1; B vanish 1 photo; B uid 2 invoice; B uid 3 photo; B flags 2 invoice \seen`,
+    ),
+    ("sync B", "B sent 2"),
+    (
+      "recv 2",
+      "A merged 2; A vanish 1 invoice; A uid 2 invoice; A uid 3 photo; "
+        + `A flags 2 invoice \seen`,
+    ),
+    ("show A", "A next 4 live 2 retired 1 gone 0; A live 2 invoice; A live 3 photo"),
+    ("show B", "B next 4 live 2 retired 1 gone 0; B live 2 invoice; B live 3 photo"),
+    ("follow B 1", "B moved 1 3 photo"),
+  ])
+}
+
 test "a sync carries mail to the other node" with scenarios {
   expect_answers([
     ("deliver A a", "A uid 1 a"),
