@@ -36,10 +36,14 @@ spec fn lists_reflagged(list: [Claim], before: Replica, after: Replica) -> Bool 
 }
 
 // Merges the other node's mail and its actions on flags.
-pub fn merge_and_report(edit replica: Replica, theirs: State, their_actions: [Action]) -> Changes {
+pub fn merge_and_report(
+  edit replica: Replica,
+  take theirs: State,
+  their_actions: [Action],
+) -> Changes {
   proved require can_merge(replica.flags, their_actions)
   spec ours = old replica.mailbox.state
-  spec movers = homeless_in_order(ours, theirs)
+  spec movers = homeless_in_order(ours, old theirs)
 
   // It's refused exactly when the merge is (P2), and then changes nothing. Otherwise it makes the
   // merge's change (P3 and R15) and no other.
@@ -96,6 +100,9 @@ pub fn merge_and_report(edit replica: Replica, theirs: State, their_actions: [Ac
 
   // Every UID up to the highest was claimed already (R12), so none of those can have become live.
   appeared = replica.mailbox.state.live_above(highest_before)
+
+  // Their mail may be large, so it's freed before the flags need room.
+  _ = take theirs
 
   // The flags come last, so that a refused merge takes none of them (R15).
   changed = replica.flags.merge(their_actions)
