@@ -1,4 +1,5 @@
-// The wording of every answer. The claims spell their answers for themselves, to check these.
+// The wording of every answer. A claim about an answer spells it for itself, so as to check this
+// code. The exception is a flags line: `spells` calls `flags_line`, so only tests check its text.
 import ./changes { Changes }
 import ./events { Node }
 import ./flags { Flags }

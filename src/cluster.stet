@@ -1,6 +1,6 @@
 // The two nodes and the network between them, and what each event does to them. The terms that the
 // claims use are defined in specs/cluster.stet.
-import ./answers { flags_line, spells }
+import ./answers { spells }
 import ./changes { Changes, lists_changes }
 import ./events { Event, Flag, Node, Selection }
 import ./flags { Flags, is_union_of, knows_all_of, records_no_idle_clear, turns }
